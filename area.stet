@@ -1,0 +1,55 @@
+// Points and areas of use, in microdegrees. North and east are positive.
+
+must only panic explicitly
+
+const quarter_turn = 90_000_000
+const half_turn = 180_000_000
+const full_turn = 360_000_000
+
+pub type Latitude = Int where -quarter_turn <= it <= quarter_turn
+pub type Longitude = Int where -half_turn <= it <= half_turn
+
+pub data Point { latitude: Latitude, longitude: Longitude }
+
+// An area includes its edges. It runs eastward from `west` to `east`, so it crosses the
+// antimeridian if `west` is the greater.
+pub data Area { south: Latitude, north: Latitude, west: Longitude, east: Longitude }
+  where south <= north
+
+// Where a point lies, seen from an area that excludes it.
+pub type Direction = north | south | east | west | northeast | northwest | southeast | southwest
+
+type LatitudeSide = within | north | south
+type LongitudeSide = within | east | west
+
+// Returns the direction in which the point lies outside the area, or none if it's inside.
+pub fn Area.direction_to(self, point: Point) -> Direction? {
+  direction(@latitude_side(point), @longitude_side(point))
+}
+
+table direction(latitude: LatitudeSide, longitude: LongitudeSide) -> Direction? {
+  :within | :within => none
+  :within | :east   => :east
+  :within | :west   => :west
+  :north  | :within => :north
+  :north  | :east   => :northeast
+  :north  | :west   => :northwest
+  :south  | :within => :south
+  :south  | :east   => :southeast
+  :south  | :west   => :southwest
+}
+
+fn Area.latitude_side(self, point: Point) -> LatitudeSide {
+  if point.latitude > @north { :north } else if point.latitude < @south { :south } else { :within }
+}
+
+// On a globe, a point outside an area is both east and west of it, so the nearer edge decides.
+fn Area.longitude_side(self, point: Point) -> LongitudeSide {
+  // Every meridian passes through a pole.
+  if point.latitude.abs() == quarter_turn { return :within }
+
+  width = if @west <= @east { @east - @west } else { @east - @west + full_turn }
+  from_west_edge = (point.longitude - @west).floor_mod(full_turn)
+  if from_west_edge <= width { return :within }
+  if from_west_edge - width <= full_turn - from_west_edge { :east } else { :west }
+}
