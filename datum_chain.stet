@@ -4,6 +4,8 @@
 pub module
 
 import ./area
+import ./chain
+import ./search { Search }
 
 must only panic explicitly
 
@@ -12,3 +14,28 @@ pub type Longitude = area.Longitude
 pub type Point = area.Point
 pub type Area = area.Area
 pub type Direction = area.Direction
+pub type Millimetres = chain.Millimetres
+pub type Transformation = chain.Transformation
+pub type Hop = chain.Hop
+pub type Chain = chain.Chain
+pub type NoChain = chain.NoChain
+
+// Returns the chain from `source` to `target` with the smallest summed error, and then the fewest
+// hops, among those whose every hop's area of use includes the point.
+//
+// `leaving` lists the transformations that leave a system. It's asked about each system at most
+// once, and if it fails, so does this call, with the same failure.
+pub fn plan<E>(
+  source: Str,
+  target: Str,
+  point: Point,
+  leaving: readonly fn(Str) -> List<Transformation> fails E,
+) -> Chain fails NoChain | E {
+  var search = Search.new(source, point)
+  while search.current != target {
+    search.expand(leaving(search.current))
+    if not search.advance() { fail NoChain { source, target } }
+  }
+
+  search.chain()
+}

@@ -1,0 +1,21 @@
+// Small catalogues for the tests, each a list of hops.
+
+import datum_chain { Area, Chain, Hop, Millimetres, Point, Transformation }
+
+pub const here = Point { latitude: 5, longitude: 5 }
+pub const nearby = Area { south: 0, north: 10, west: 0, east: 10 }
+pub const further_north = Area { south: 6, north: 10, west: 0, east: 10 }
+
+pub fn hop(code: Str, from: Str, to: Str, accuracy_mm: Millimetres, area: Area = nearby) -> Hop {
+  Hop { from, transformation: Transformation { code, to, accuracy_mm, area } }
+}
+
+pub fn leaving(catalogue: [Hop], system: Str) -> List<Transformation> {
+  catalogue.filter(entry => entry.from == system).map(entry => entry.transformation)
+}
+
+pub fn plan_in(catalogue: [Hop], source: Str, target: Str, point: Point = here) -> Chain {
+  datum_chain.plan(source, target, point, system => leaving(catalogue, system))
+}
+
+pub fn codes(chain: Chain) -> Text { chain.hops.map(step => step.transformation.code).join(" ") }
