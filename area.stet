@@ -53,3 +53,18 @@ fn Area.longitude_side(self, point: Point) -> LongitudeSide {
   if from_west_edge <= width { return :within }
   if from_west_edge - width <= full_turn - from_west_edge { :east } else { :west }
 }
+
+pub Area is Shown {
+  fn text(self) -> Text {
+    latitudes = "{degrees(@south, "N", "S")} to {degrees(@north, "N", "S")}"
+    "{latitudes} and {degrees(@west, "E", "W")} to {degrees(@east, "E", "W")}"
+  }
+}
+
+// Writes an angle exactly, as in "2.5°W".
+fn degrees(angle: Longitude, positive: Str, negative: Str) -> Text {
+  magnitude = angle.abs()
+  var number = "{magnitude / 1_000_000}.{(magnitude % 1_000_000).zero_pad(6)}"
+  while number.ends_with("0") { _ = number.pop() }
+  "{number.trim_suffix(".")}°{if angle < 0 { negative } else { positive }}"
+}

@@ -57,3 +57,9 @@ test "the whole world excludes nothing" (point: Point) {
   world = Area { south: -quarter_turn, north: quarter_turn, west: -half_turn, east: half_turn }
   expect world.direction_to(point) is none
 }
+
+test "an area is shown in degrees, to the last microdegree" {
+  expect "{fiji}" == "21°S to 12°S and 176°E to 178°W"
+  area = Area { south: -1, north: 0, west: -2_500_000, east: half_turn }
+  expect "{area}" == "0.000001°S to 0°N and 2.5°W to 180°E"
+}

@@ -1,7 +1,7 @@
 // Transformations, and the chains that are made of them. A system is named by the caller's own code
 // for it, such as "EPSG:4326", and codes are compared exactly.
 
-import ./area { Area }
+import ./area { Area, Direction }
 
 pub type Millimetres = Int where 0 <= it
 
@@ -15,4 +15,29 @@ pub data Hop { from: Text, transformation: Transformation }
 // that's wide enough for any chain.
 pub data Chain { hops: List<Hop>, accuracy_mm: i128 }
 
-pub data NoChain { source: Text, target: Text }
+// A hop that couldn't be used, because the point lies in that direction from its area of use.
+pub data Rejection { hop: Hop, direction: Direction }
+
+// `rejected` has every hop whose area excludes the point, among those that leave the source or a
+// system that the point can be moved to. If it's empty, no choice of point would have helped.
+pub data NoChain { source: Text, target: Text, rejected: List<Rejection> }
+
+pub Hop is Shown {
+  fn text(self) -> Text {
+    "{@from} -> {@transformation.to} by {@transformation.code} ({@transformation.accuracy_mm} mm)"
+  }
+}
+
+pub Rejection is Shown {
+  fn text(self) -> Text {
+    "{@hop}: the point is {@direction} of its area of use, {@hop.transformation.area}"
+  }
+}
+
+pub NoChain is Shown {
+  fn text(self) -> Text {
+    headline = "no chain from {@source} to {@target}"
+    if @rejected.is_empty() { return "{headline}: the catalogue doesn't link them" }
+    "{headline} for this point" + @rejected.map(rejection => "\n  rejected {rejection}").join("")
+  }
+}

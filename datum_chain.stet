@@ -18,10 +18,12 @@ pub type Millimetres = chain.Millimetres
 pub type Transformation = chain.Transformation
 pub type Hop = chain.Hop
 pub type Chain = chain.Chain
+pub type Rejection = chain.Rejection
 pub type NoChain = chain.NoChain
 
 // Returns the chain from `source` to `target` with the smallest summed error, and then the fewest
-// hops, among those whose every hop's area of use includes the point.
+// hops, among those whose every hop's area of use includes the point. If there is none, it fails
+// with a NoChain, which says which hops were rejected and why.
 //
 // `leaving` lists the transformations that leave a system. It's asked about each system at most
 // once, and if it fails, so does this call, with the same failure.
@@ -34,7 +36,7 @@ pub fn plan<E>(
   var search = Search.new(source, point)
   while search.current != target {
     search.expand(leaving(search.current))
-    if not search.advance() { fail NoChain { source, target } }
+    if not search.advance() { fail NoChain { source, target, rejected: search.rejected } }
   }
 
   search.chain()

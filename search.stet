@@ -2,7 +2,7 @@
 // order of their best chains from the source, so a settled system's chain never changes.
 
 import ./area { Point }
-import ./chain { Chain, Hop, Transformation }
+import ./chain { Chain, Hop, Rejection, Transformation }
 
 must only panic explicitly
 
@@ -21,6 +21,7 @@ pub type Search {
   // How each settled system is best reached, apart from the source.
   settled: Map<Text, Arrival> = Map(),
   frontier: Heap<Arrival> = Heap(),
+  pub readonly rejected: List<Rejection> = [],
 }
 
 pub fn Search.new(source: Str, point: Point) -> Search { Search { source, point, current: source } }
@@ -28,9 +29,12 @@ pub fn Search.new(source: Str, point: Point) -> Search { Search { source, point,
 // Takes in the transformations that leave the current system.
 pub fn Search.expand(edit self, take transformations: List<Transformation>) {
   for transformation in take transformations {
-    if transformation.area.direction_to(@point) is none and not @is_settled(transformation.to) {
-      cost = @current_cost.after(transformation)
-      @frontier.push(Arrival { hop: Hop { from: @current, transformation }, cost }, comes_before)
+    hop = Hop { from: @current, transformation }
+    if hop.transformation.area.direction_to(@point) is some(direction) {
+      @rejected.push(Rejection { hop, direction })
+    } else if not @is_settled(hop.transformation.to) {
+      cost = @current_cost.after(hop.transformation)
+      @frontier.push(Arrival { hop, cost }, comes_before)
     }
   }
 }
