@@ -1,0 +1,60 @@
+// How the planner uses the caller's lookup.
+
+import datum_chain { Hop, NoChain, Transformation }
+import ./catalogues { codes, further_north, here, hop, leaving }
+
+// A catalogue that's kept outside the program, as in a database.
+port Registry {
+  list(system: Str) readonly within 5s -> listed(List<Transformation>) | down
+}
+
+type FakeRegistry { hops: List<Hop> }
+
+FakeRegistry is Registry {
+  fn list(self, system: Str) -> Registry.list { :listed(leaving(@hops, system)) }
+}
+
+data RegistryDown { system: Text }
+
+fn look_up(system: Str) -> List<Transformation> {
+  :listed(transformations) = Registry.list(system) else fail RegistryDown { system }
+  transformations
+}
+
+fn systems_asked_about() -> Text { Registry.list.calls.map(call => call.args.system).join(" ") }
+
+with Registry = FakeRegistry {
+  hops: [
+    hop("ab", "A", "B", 1),
+    hop("ac", "A", "C", 5),
+    hop("ad", "A", "D", 100),
+    hop("ae", "A", "E", 1, further_north),
+    hop("ba", "B", "A", 1),
+    hop("bc", "B", "C", 1),
+    hop("cz", "C", "Z", 10),
+  ],
+}
+
+test "it asks only about the systems that rank ahead of the target" {
+  expect codes(datum_chain.plan("A", "Z", here, look_up)) == "ab bc cz"
+  expect systems_asked_about() == "A B C"
+}
+
+test "with no chain, it asks once about each system that the point can get to" {
+  expect datum_chain.plan("A", "E", here, look_up) fails NoChain { .. }
+  expect systems_asked_about() == "A B C Z D"
+}
+
+test "it asks nothing if the source is the target" {
+  _ = datum_chain.plan("A", "A", here, look_up)
+  expect Registry.list never called
+}
+
+test "a lookup's failure reaches the caller, and isn't passed off as a worse chain or none" {
+  Registry.list.answer_next(
+    :listed([hop("ab", "A", "B", 1), hop("az", "A", "Z", 99)].map(entry => entry.transformation))
+  )
+
+  Registry.list.answer_next(each(:down, :timed_out))
+  expect datum_chain.plan("A", "Z", here, look_up) fails RegistryDown { system: "B" }
+}
