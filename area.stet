@@ -22,8 +22,32 @@ pub type Direction = north | south | east | west | northeast | northwest | south
 type LatitudeSide = within | north | south
 type LongitudeSide = within | east | west
 
+// What it means for a point to be in an area of use. The code below works it out another way.
+pub spec fn Area.includes(self, point: Point) -> Bool {
+  @south <= point.latitude <= @north and @spans_longitude_of(point)
+}
+
+pub spec fn Area.spans_longitude_of(self, point: Point) -> Bool {
+  point.latitude.abs() == quarter_turn
+    or @has_meridian(point.longitude)
+    or (point.longitude.abs() == half_turn and @has_meridian(-point.longitude))
+}
+
+pub spec fn Area.has_meridian(self, longitude: Int) -> Bool {
+  if @west <= @east {
+    @west <= longitude <= @east
+  } else {
+    @west <= longitude or longitude <= @east
+  }
+}
+
 // Returns the direction in which the point lies outside the area, or none if it's inside.
 pub fn Area.direction_to(self, point: Point) -> Direction? {
+  claim (result is none) == @includes(point)
+  claim (result is some(:north | :northeast | :northwest)) == (point.latitude > @north)
+  claim (result is some(:south | :southeast | :southwest)) == (point.latitude < @south)
+  claim (result is none | some(:north | :south)) == @spans_longitude_of(point)
+
   direction(@latitude_side(point), @longitude_side(point))
 }
 
