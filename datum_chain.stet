@@ -5,6 +5,7 @@ pub module
 
 import ./area
 import ./chain
+import ./rules { connects, is_listed, never_revisits, suits, summed_error }
 import ./search { Search }
 
 must only panic explicitly
@@ -33,8 +34,23 @@ pub fn plan<E>(
   point: Point,
   leaving: readonly fn(Str) -> List<Transformation> fails E,
 ) -> Chain fails NoChain | E {
+  claim if succeeds {
+    every hop in result.hops { suits(hop, point) }
+  }
+
+  claim if succeeds {
+    every hop in result.hops { is_listed(hop, leaving) }
+  }
+
+  claim if succeeds { connects(result.hops, source, target) }
+  claim if succeeds { never_revisits(result.hops, source) }
+  claim if succeeds { result.accuracy_mm == summed_error(result.hops) }
+
   var search = Search.new(source, point)
   while search.current != target {
+    invariant search.is_sound() and search.source == source and search.point == point
+    invariant every hop in search.seen { is_listed(hop, leaving) }
+
     search.expand(leaving(search.current))
     if not search.advance() { fail NoChain { source, target, rejected: search.rejected } }
   }

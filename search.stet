@@ -3,18 +3,21 @@
 
 import ./area { Point }
 import ./chain { Chain, Hop, Rejection, Transformation }
+import ./rules { connects, never_revisits, suits, summed_error }
+
+part proofs/search
 
 must only panic explicitly
 
 // What chains are ranked by: the summed error first, and then the number of hops.
-type Cost { error_mm: i128, hops: Int }
+type Cost { error_mm: i128, hops: Size }
 
 // The end of a chain from the source. The rest of it is the best chain to `hop.from`.
 type Arrival { hop: Hop, cost: Cost }
 
 pub type Search {
-  source: Text,
-  point: Point,
+  pub readonly source: Text,
+  pub readonly point: Point,
   // The system that was settled last, and the cost of its chain.
   pub readonly current: Text,
   current_cost: Cost = Cost { error_mm: 0, hops: 0 },
@@ -22,14 +25,33 @@ pub type Search {
   settled: Map<Text, Arrival> = Map(),
   frontier: Heap<Arrival> = Heap(),
   pub readonly rejected: List<Rejection> = [],
+  // Every hop that `expand` has been given.
+  pub readonly seen: ProofOnly<List<Hop>> = proof_only([]),
 }
 
-pub fn Search.new(source: Str, point: Point) -> Search { Search { source, point, current: source } }
+pub fn Search.new(source: Str, point: Point) -> Search {
+  claim result.is_sound()
+
+  Search { source, point, current: source }
+}
 
 // Takes in the transformations that leave the current system.
 pub fn Search.expand(edit self, take transformations: List<Transformation>) {
+  proved require @is_sound()
+  claim @is_sound()
+  claim every hop in @seen {
+    (old @seen).has(hop) or (hop.from == @current and (old transformations).has(hop.transformation))
+  }
+
   for transformation in take transformations {
+    invariant @is_sound()
+    invariant every hop in @seen {
+      (old @seen).has(hop)
+        or (hop.from == @current and (old transformations).has(hop.transformation))
+    }
+
     hop = Hop { from: @current, transformation }
+    @seen = proof_only(@seen + [hop])
     if hop.transformation.area.direction_to(@point) is some(direction) {
       @rejected.push(Rejection { hop, direction })
     } else if not @is_settled(hop.transformation.to) {
@@ -42,7 +64,12 @@ pub fn Search.expand(edit self, take transformations: List<Transformation>) {
 // Settles the unsettled system with the best chain, and makes it the current one. Returns false if
 // no other system can be reached.
 pub fn Search.advance(edit self) -> Bool {
+  proved require @is_sound()
+  claim @is_sound()
+
   while @frontier.pop(comes_before) is some(arrival) {
+    invariant @is_sound()
+
     if @is_settled(arrival.hop.transformation.to) { continue }
     @current = arrival.hop.transformation.to
     @current_cost = arrival.cost
@@ -55,8 +82,27 @@ pub fn Search.advance(edit self) -> Bool {
 
 // Returns the best chain from the source to the current system.
 pub fn Search.chain(self) -> Chain {
+  proved require @is_sound()
+  claim every hop in result.hops { @seen.has(hop) and suits(hop, @point) }
+  claim connects(result.hops, @source, @current)
+  claim never_revisits(result.hops, @source)
+  claim result.accuracy_mm == summed_error(result.hops)
+  claim result.hops.size == @current_cost.hops
+
   var hops = List<Hop>(), system = @current[..]
   while @settled.get(system) is some(arrival) {
+    invariant @is_settled(system)
+    invariant every hop in hops { @seen.has(hop) and suits(hop, @point) }
+    invariant system == if hops.size == 0 { @current } else { hops[hops.size - 1].from }
+    invariant hops.size == 0 or hops[0].transformation.to == @current
+    invariant every i in 1..hops.size { hops[i].transformation.to == hops[i - 1].from }
+    invariant @cost_of(system).hops + hops.size == @current_cost.hops
+    invariant @cost_of(system).error_mm + summed_error(hops) == @current_cost.error_mm
+    invariant every i in 0..hops.size {
+      hops[i].transformation.to != @source
+        and @cost_of(hops[i].transformation.to).hops == @current_cost.hops - i
+    }
+
     hops.push(arrival.hop)
     system = arrival.hop.from
   }
@@ -67,7 +113,8 @@ pub fn Search.chain(self) -> Chain {
 fn Search.is_settled(self, system: Str) -> Bool { system == @source or @settled.has(system) }
 
 fn Cost.after(self, transformation: Transformation) -> Cost {
-  Cost { error_mm: @error_mm + transformation.accuracy_mm, hops: @hops + 1 }
+  hops = Size.of(@hops + 1) else panic("a chain has fewer hops than memory can hold")
+  Cost { error_mm: @error_mm + transformation.accuracy_mm, hops }
 }
 
 fn Cost.is_less(self, other: Cost) -> Bool {
