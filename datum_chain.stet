@@ -5,7 +5,7 @@ pub module
 
 import ./area
 import ./chain
-import ./rules { connects, is_listed, never_revisits, suits, summed_error }
+import ./rules { connects, is_listed, is_no_worse, is_route, never_revisits, suits, summed_error }
 import ./search { Search }
 
 must only panic explicitly
@@ -46,13 +46,42 @@ pub fn plan<E>(
   claim if succeeds { never_revisits(result.hops, source) }
   claim if succeeds { result.accuracy_mm == summed_error(result.hops) }
 
+  claim if succeeds {
+    every other: List<Hop> {
+      if is_route(other, source, target, point, leaving) { is_no_worse(result.hops, other) }
+    }
+  }
+
+  claim if fails NoChain(_) {
+    every hops: List<Hop> { not is_route(hops, source, target, point, leaving) }
+  }
+
   var search = Search.new(source, point)
   while search.current != target {
     invariant search.is_sound() and search.source == source and search.point == point
     invariant every hop in search.seen { is_listed(hop, leaving) }
+    invariant search.is_in_order()
+    invariant search.current == target or not search.has_settled(target)
+    invariant every hop: Hop {
+      if search.has_settled(hop.from) and hop.from != search.current and is_listed(hop, leaving) {
+        search.seen.has(hop)
+      }
+    }
 
     search.expand(leaving(search.current))
-    if not search.advance() { fail NoChain { source, target, rejected: search.rejected } }
+    if not search.advance() {
+      prove every hops: List<Hop> {
+        if is_route(hops, source, target, point, leaving) { search.has_settled(target) }
+      } by {
+        search.routes_end_settled(hops, target)
+      }
+
+      fail NoChain { source, target, rejected: search.rejected }
+    }
+  }
+
+  prove every hops: List<Hop> {
+    if is_route(hops, source, target, point, leaving) { search.has_considered(hops) }
   }
 
   search.chain()

@@ -30,3 +30,21 @@ pub spec fn never_revisits(hops: [Hop], source: Str) -> Bool {
 }
 
 pub spec fn summed_error(hops: [Hop]) -> Int { hops.sum(hop => hop.transformation.accuracy_mm) }
+
+// The hops could take the point from the source to the target. Such a route may revisit a system,
+// so what's claimed of all routes is true of all valid chains.
+pub spec fn is_route<E>(
+  hops: [Hop],
+  source: Str,
+  target: Str,
+  point: Point,
+  leaving: readonly fn(Str) -> List<Transformation> fails E,
+) -> Bool {
+  connects(hops, source, target)
+    and every hop in hops { suits(hop, point) and is_listed(hop, leaving) }
+}
+
+pub spec fn is_no_worse(hops: [Hop], other: [Hop]) -> Bool {
+  summed_error(hops) < summed_error(other)
+    or (summed_error(hops) == summed_error(other) and hops.size <= other.size)
+}

@@ -3,7 +3,7 @@
 
 import ./area { Point }
 import ./chain { Chain, Hop, Rejection, Transformation }
-import ./rules { connects, never_revisits, suits, summed_error }
+import ./rules { connects, is_no_worse, never_revisits, suits, summed_error }
 
 part proofs/search
 
@@ -30,21 +30,31 @@ pub type Search {
 }
 
 pub fn Search.new(source: Str, point: Point) -> Search {
-  claim result.is_sound()
+  claim result.is_sound() and result.is_in_order()
 
   Search { source, point, current: source }
 }
 
 // Takes in the transformations that leave the current system.
 pub fn Search.expand(edit self, take transformations: List<Transformation>) {
-  proved require @is_sound()
-  claim @is_sound()
+  proved require @is_sound() and @is_in_order()
+  claim @is_sound() and @is_in_order()
+  claim every hop in old @seen { @seen.has(hop) }
+  claim every transformation in old transformations {
+    @seen.has(Hop { from: @current, transformation })
+  }
+
   claim every hop in @seen {
     (old @seen).has(hop) or (hop.from == @current and (old transformations).has(hop.transformation))
   }
 
-  for transformation in take transformations {
-    invariant @is_sound()
+  for at, transformation in take transformations {
+    invariant @is_sound() and @is_in_order()
+    invariant every hop in old @seen { @seen.has(hop) }
+    invariant every i in 0..at {
+      @seen.has(Hop { from: @current, transformation: (old transformations)[i] })
+    }
+
     invariant every hop in @seen {
       (old @seen).has(hop)
         or (hop.from == @current and (old transformations).has(hop.transformation))
@@ -64,11 +74,18 @@ pub fn Search.expand(edit self, take transformations: List<Transformation>) {
 // Settles the unsettled system with the best chain, and makes it the current one. Returns false if
 // no other system can be reached.
 pub fn Search.advance(edit self) -> Bool {
-  proved require @is_sound()
-  claim @is_sound()
+  proved require @is_sound() and @is_in_order()
+  claim @is_sound() and @is_in_order()
+  claim result or @is_exhausted()
+  claim every system: Text {
+    @has_settled(system) == ((old self).has_settled(system) or system == @current)
+  }
+
+  claim result or @current == old @current
 
   while @frontier.pop(comes_before) is some(arrival) {
-    invariant @is_sound()
+    invariant @is_sound() and @is_in_order()
+    invariant identical(@settled, old @settled) and @current == old @current
 
     if @is_settled(arrival.hop.transformation.to) { continue }
     @current = arrival.hop.transformation.to
@@ -82,12 +99,18 @@ pub fn Search.advance(edit self) -> Bool {
 
 // Returns the best chain from the source to the current system.
 pub fn Search.chain(self) -> Chain {
-  proved require @is_sound()
+  proved require @is_sound() and @is_in_order()
   claim every hop in result.hops { @seen.has(hop) and suits(hop, @point) }
   claim connects(result.hops, @source, @current)
   claim never_revisits(result.hops, @source)
   claim result.accuracy_mm == summed_error(result.hops)
-  claim result.hops.size == @current_cost.hops
+  claim every other: List<Hop> {
+    if connects(other, @source, @current) and @has_considered(other) {
+      is_no_worse(result.hops, other)
+    }
+  } by {
+    @no_route_is_cheaper(other, @current)
+  }
 
   var hops = List<Hop>(), system = @current[..]
   while @settled.get(system) is some(arrival) {

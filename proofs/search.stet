@@ -29,3 +29,61 @@ pub spec fn Search.is_sound(self) -> Bool {
     })
     and every arrival in @frontier.items() { @is_real(arrival) }
 }
+
+pub spec fn Search.has_settled(self, system: Str) -> Bool {
+  system == @source or @settled.has(system)
+}
+
+pub spec fn Search.is_exhausted(self) -> Bool { @frontier.items().size == 0 }
+
+spec fn Cost.is_at_most(self, error_mm: Int, hops: Int) -> Bool {
+  @error_mm < error_mm or (@error_mm == error_mm and @hops <= hops)
+}
+
+// The hop is waiting in the frontier, or is no shortcut to a settled system.
+spec fn Search.accounts_for(self, hop: Hop) -> Bool {
+  start = @cost_of(hop.from)
+  if @has_settled(hop.transformation.to) {
+    @cost_of(hop.transformation.to)
+      .is_at_most(start.error_mm + hop.transformation.accuracy_mm, start.hops + 1)
+  } else {
+    any arrival in @frontier.items() { arrival.hop == hop }
+  }
+}
+
+// Systems have been settled cheapest first, and no usable hop has been overlooked.
+pub spec fn Search.is_in_order(self) -> Bool {
+  is_heap(@frontier.items(), comes_before)
+    and @current_cost.error_mm >= 0
+    and (every _, arrival in @settled { not @current_cost.is_less(arrival.cost) })
+    and (every arrival in @frontier.items() { not arrival.cost.is_less(@current_cost) })
+    and every hop in @seen {
+      @has_settled(hop.from) and (not suits(hop, @point) or @accounts_for(hop))
+    }
+}
+
+// The hops all suit the point, and the search has seen any that leave a system it has moved on
+// from.
+pub spec fn Search.has_considered(self, hops: [Hop]) -> Bool {
+  every hop in hops {
+    suits(hop, @point) and (not @has_settled(hop.from) or hop.from == @current or @seen.has(hop))
+  }
+}
+
+proof fn Search.no_route_is_cheaper(self, hops: [Hop], end: Str) {
+  require @is_sound(), @is_in_order(), connects(hops, @source, end), @has_considered(hops)
+  claim @cost_of(end).is_at_most(summed_error(hops), hops.size)
+
+  if hops.last() is some(last) { @no_route_is_cheaper(hops[..hops.size - 1], last.from) }
+}
+
+pub proof fn Search.routes_end_settled(self, hops: [Hop], end: Str) {
+  require @is_in_order(), @is_exhausted(), connects(hops, @source, end)
+  require every hop in hops {
+    suits(hop, @point) and (not @has_settled(hop.from) or @seen.has(hop))
+  }
+
+  claim @has_settled(end)
+
+  if hops.last() is some(last) { @routes_end_settled(hops[..hops.size - 1], last.from) }
+}

@@ -10,7 +10,7 @@ const elsewhere = Area { south: 6, north: 10, west: 0, east: 10 }
 // The systems are numbered along a line. Each has an exact hop that excludes the point, and nine
 // that skip 1 to 9 places ahead. Skips of 1 and 2 add 10 mm a place, and longer ones add more.
 fn leaving(system: Str) -> List<Transformation> {
-  number = system.to_int() else panic("a system's code is a number")
+  number = system.to_int() else return []
   if number >= system_count { return [] }
 
   var transformations: List<Transformation> = [
