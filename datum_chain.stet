@@ -56,11 +56,30 @@ pub fn plan<E>(
     every hops: List<Hop> { not is_route(hops, source, target, point, leaving) }
   }
 
+  // Each reason that's given is true.
+  claim if fails NoChain(problem) {
+    every rejection in problem.rejected {
+      is_listed(rejection.hop, leaving)
+        and rejection.hop.transformation.area.direction_to(point) == rejection.direction
+    }
+  }
+
+  // Wherever the point can be moved to, no hop that turns it away goes unreported.
+  claim if fails NoChain(problem) {
+    every hop: Hop {
+      every hops: List<Hop> {
+        if is_route(hops, source, hop.from, point, leaving) and is_listed(hop, leaving) {
+          suits(hop, point) or any rejection in problem.rejected { rejection.hop == hop }
+        }
+      }
+    }
+  }
+
   var search = Search.new(source, point)
   while search.current != target {
     invariant search.is_sound() and search.source == source and search.point == point
     invariant every hop in search.seen { is_listed(hop, leaving) }
-    invariant search.is_in_order()
+    invariant search.is_in_order() and search.has_noted_rejections()
     invariant search.current == target or not search.has_settled(target)
     invariant every hop: Hop {
       if search.has_settled(hop.from) and hop.from != search.current and is_listed(hop, leaving) {
@@ -70,10 +89,12 @@ pub fn plan<E>(
 
     search.expand(leaving(search.current))
     if not search.advance() {
-      prove every hops: List<Hop> {
-        if is_route(hops, source, target, point, leaving) { search.has_settled(target) }
+      prove every end: Text {
+        every hops: List<Hop> {
+          if is_route(hops, source, end, point, leaving) { search.has_settled(end) }
+        }
       } by {
-        search.routes_end_settled(hops, target)
+        search.routes_end_settled(hops, end)
       }
 
       fail NoChain { source, target, rejected: search.rejected }

@@ -30,15 +30,15 @@ pub type Search {
 }
 
 pub fn Search.new(source: Str, point: Point) -> Search {
-  claim result.is_sound() and result.is_in_order()
+  claim result.is_sound() and result.is_in_order() and result.has_noted_rejections()
 
   Search { source, point, current: source }
 }
 
 // Takes in the transformations that leave the current system.
 pub fn Search.expand(edit self, take transformations: List<Transformation>) {
-  proved require @is_sound() and @is_in_order()
-  claim @is_sound() and @is_in_order()
+  proved require @is_sound() and @is_in_order() and @has_noted_rejections()
+  claim @is_sound() and @is_in_order() and @has_noted_rejections()
   claim every hop in old @seen { @seen.has(hop) }
   claim every transformation in old transformations {
     @seen.has(Hop { from: @current, transformation })
@@ -49,7 +49,7 @@ pub fn Search.expand(edit self, take transformations: List<Transformation>) {
   }
 
   for at, transformation in take transformations {
-    invariant @is_sound() and @is_in_order()
+    invariant @is_sound() and @is_in_order() and @has_noted_rejections()
     invariant every hop in old @seen { @seen.has(hop) }
     invariant every i in 0..at {
       @seen.has(Hop { from: @current, transformation: (old transformations)[i] })

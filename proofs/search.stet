@@ -62,6 +62,17 @@ pub spec fn Search.is_in_order(self) -> Bool {
     }
 }
 
+// `rejected` has just the hops that were seen and don't suit the point, each with its reason.
+pub spec fn Search.has_noted_rejections(self) -> Bool {
+  (every rejection in @rejected {
+    @seen.has(rejection.hop)
+      and rejection.hop.transformation.area.direction_to(@point) == rejection.direction
+  })
+    and every hop in @seen {
+      suits(hop, @point) or any rejection in @rejected { rejection.hop == hop }
+    }
+}
+
 // The hops all suit the point, and the search has seen any that leave a system it has moved on
 // from.
 pub spec fn Search.has_considered(self, hops: [Hop]) -> Bool {
