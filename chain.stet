@@ -34,10 +34,11 @@ pub Rejection is Shown {
   }
 }
 
+// This is one line, since a log would escape any line breaks.
 pub NoChain is Shown {
   fn text(self) -> Text {
     headline = "no chain from {@source} to {@target}"
     if @rejected.is_empty() { return "{headline}: the catalogue doesn't link them" }
-    "{headline} for this point" + @rejected.map(rejection => "\n  rejected {rejection}").join("")
+    "{headline} for this point" + @rejected.map(rejection => "; rejected {rejection}").join("")
   }
 }

@@ -27,7 +27,8 @@ fn report(place: Str, point: Point, catalogue: Map<Text, List<Transformation>>) 
     point,
     system => catalogue.get(system) else [],
   ) catch e {
-    Console.print("{place}: {e}")
+    Console.print("{place}: no chain")
+    for rejection in e.rejected { Console.print("  rejected {rejection}") }
     return
   }
 

@@ -9,7 +9,7 @@ test "each place gets its own answer" {
     "  ETRS89 -> WGS84 by null-shift (1000 mm)",
     "Paris: accurate to 10000 mm",
     "  ED50 -> WGS84 by europe-mean (10000 mm)",
-    "Dakar: no chain from ED50 to WGS84 for this point",
+    "Dakar: no chain",
     "  rejected ED50 -> WGS84 by europe-mean (10000 mm): the point is southwest of its area of use, "
       + "34°N to 72°N and 11°W to 32°E",
     "  rejected ED50 -> ETRS89 by spain-grid (200 mm): the point is southwest of its area of use, "

@@ -42,7 +42,7 @@ fn main() {
 
   _ = datum_chain.plan("0", "unlisted", point, leaving) catch e {
     if e.rejected.size != system_count { panic("got {e.rejected.size} rejected hops") }
-    if "{e}".lines().size != system_count + 1 { panic("the message isn't a line for each hop") }
+    if "{e}".count("; rejected") != system_count { panic("the message doesn't name each hop") }
     return
   }
 

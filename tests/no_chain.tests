@@ -31,11 +31,11 @@ test "a hop is reported once, however many ways lead to it" {
 
 test "the message names each rejected hop and the reason" {
   catalogue = [hop("1", "A", "Z", 20, further_north), hop("2", "A", "Z", 300, further_west)]
-  expect "{failure(catalogue, "A", "Z")}".lines() == [
+  expect "{failure(catalogue, "A", "Z")}".split_text("; ").list() == [
     "no chain from A to Z for this point",
-    "  rejected A -> Z by 1 (20 mm): the point is south of its area of use, "
+    "rejected A -> Z by 1 (20 mm): the point is south of its area of use, "
       + "0.000006°N to 0.00001°N and 0°E to 0.00001°E",
-    "  rejected A -> Z by 2 (300 mm): the point is east of its area of use, "
+    "rejected A -> Z by 2 (300 mm): the point is east of its area of use, "
       + "0°N to 0.00001°N and 2.5°W to 0.000004°E",
   ]
 }
