@@ -144,8 +144,14 @@ fn Cost.is_less(self, other: Cost) -> Bool {
   @error_mm < other.error_mm or (@error_mm == other.error_mm and @hops < other.hops)
 }
 
-// Codes settle what the cost doesn't, so that a catalogue's order has no say in the answer.
 fn comes_before(a: Arrival, b: Arrival) -> Bool {
   if a.cost != b.cost { return a.cost.is_less(b.cost) }
-  (a.hop.transformation.code[..], a.hop.from[..]) < (b.hop.transformation.code[..], b.hop.from[..])
+  tie_key(a.hop) < tie_key(b.hop)
+}
+
+// This has every part of a hop but its accuracy, which the cost and `from` imply. So different hops
+// never rank as equal, and a catalogue's order has no say in the answer.
+fn tie_key(hop: Hop) -> (Str, Str, Str, Int, Int, Int, Int) {
+  Transformation { code, to, area, .. } = hop.transformation
+  (code[..], hop.from[..], to[..], area.south, area.north, area.west, area.east)
 }

@@ -1,5 +1,5 @@
-import datum_chain { Chain, NoChain }
-import ./catalogues { codes, further_north, hop, plan_in }
+import datum_chain { Area, Chain, NoChain }
+import ./catalogues { codes, further_north, hop, nearby, plan_in }
 
 test "two accurate hops beat one rough one" {
   first = hop("ab", "A", "B", 100)
@@ -36,6 +36,34 @@ test "a full tie goes to the lower code on the last hop, whatever the catalogue'
 
   expect codes(plan_in(catalogue, "A", "Z")) == "2 3"
   expect codes(plan_in(catalogue.reversed(), "A", "Z")) == "2 3"
+}
+
+test "if the last hops share a code, the one that leaves the lower system wins" {
+  // C is reached first, and by the lower code, and its hop's area would win too.
+  catalogue = [
+    hop("1", "A", "C", 1),
+    hop("t", "C", "Z", 2, Area { ..nearby, south: -1 }),
+    hop("2", "A", "B", 2),
+    hop("t", "B", "Z", 1),
+  ]
+
+  expect codes(plan_in(catalogue, "A", "Z")) == "2 t"
+  expect codes(plan_in(catalogue.reversed(), "A", "Z")) == "2 t"
+}
+
+test "of a transformation's areas, the lower south wins, and then north, west and east" {
+  // The edges after the one that decides would each choose the other area.
+  lower = each(
+    Area { south: -1, north: 11, west: 1, east: 11 },
+    Area { south: 0, north: 9, west: 1, east: 11 },
+    Area { south: 0, north: 10, west: -1, east: 11 },
+    Area { south: 0, north: 10, west: 0, east: 9 },
+  )
+
+  winner = hop("t", "A", "B", 5, lower)
+  loser = hop("t", "A", "B", 5, nearby)
+  expect plan_in([winner, loser], "A", "B").hops == [winner]
+  expect plan_in([loser, winner], "A", "B").hops == [winner]
 }
 
 test "loops that add no error aren't followed" {

@@ -58,3 +58,11 @@ test "a lookup's failure reaches the caller, and isn't passed off as a worse cha
   Registry.list.answer_next(each(:down, :timed_out))
   expect datum_chain.plan("A", "Z", here, look_up) fails RegistryDown { system: "B" }
 }
+
+test "the order of a lookup's answer doesn't decide whether a failure is met" {
+  // Only where they arrive tells these apart, and B ranks ahead of Z.
+  listed = [hop("t", "A", "B", 1), hop("t", "A", "Z", 1)].map(entry => entry.transformation)
+  Registry.list.answer_next(:listed(if each(false, true) { listed.reversed() } else { listed }))
+  Registry.list.answer_next(:down)
+  expect datum_chain.plan("A", "Z", here, look_up) fails RegistryDown { system: "B" }
+}
