@@ -1,12 +1,15 @@
 // Compares the planner with a search of every chain, which uses none of the package's code.
 
-import datum_chain { Area, Hop, Point }
+import datum_chain { Area, Chain, Hop, NoChain, Point }
 import random
-import ./catalogues { hop, plan_in }
+import ./catalogues { hop, leaving }
 
 // The world is a coarse grid, so that points often fall on edges, poles and the antimeridian.
 const grid = 45_000_000
 const systems: List<Text> = ["A", "B", "C", "D", "E", "F"]
+
+// There are few, so that hops often share one. As text, "10" is below "9".
+const codes: List<Text> = ["9", "10", "t"]
 
 // Walks east from the area's west edge to its east edge, looking for the point's meridian.
 fn covers(area: Area, point: Point) -> Bool {
@@ -44,31 +47,78 @@ fn valid_chains(catalogue: [Hop], source: Str, point: Point) -> List<List<Hop>> 
 
 fn error_of(hops: [Hop]) -> Int { hops.sum(step => Int(step.transformation.accuracy_mm)) }
 
-fn last_codes_first(hops: [Hop]) -> List<Text> {
-  hops.reversed().map(step => step.transformation.code)
+// What NOTES.md ranks chains by.
+fn rank(hops: [Hop]) -> (Int, Int, List<(List<Text>, List<Int>)>) {
+  ties = hops.reversed().map(step => {
+    area = step.transformation.area
+    names: List<Text> = [step.transformation.code, step.from, step.transformation.to]
+    edges: List<Int> = [area.south, area.north, area.west, area.east]
+    (names, edges)
+  })
+
+  (error_of(hops), hops.size, ties)
 }
 
-// Returns how many hops the best chain has, if there is one.
-fn expect_agreement(catalogue: [Hop], source: Str, target: Str, point: Point) -> Int? {
-  chains = valid_chains(catalogue, source, point)
-  to_target = chains.filter(hops => end_of(source, hops) == target)
-  best = to_target.min_by(hops => (error_of(hops), hops.size, last_codes_first(hops)))
-
-  chain = plan_in(catalogue, source, target, point) catch problem {
-    expect best is none
-    rejected = catalogue.filter(entry => {
-      chains.any(hops => end_of(source, hops) == entry.from)
-        and not covers(entry.transformation.area, point)
-    })
-
-    expect problem.rejected.size == rejected.size
-    expect rejected.all(entry => problem.rejected.any(rejection => rejection.hop == entry))
-    return none
+// The best chain to each system that the point can get to, best first.
+fn best_chains(catalogue: [Hop], source: Str, point: Point) -> List<List<Hop>> {
+  var best = List<List<Hop>>()
+  for hops in valid_chains(catalogue, source, point).sorted_by(rank) {
+    if best.all(better => end_of(source, better) != end_of(source, hops)) { best.push(hops) }
   }
 
-  expect best == chain.hops
-  expect chain.accuracy_mm == error_of(chain.hops)
-  chain.hops.size
+  best
+}
+
+// The lookup fails for the systems in `unreadable`, which shows which ones it's asked about first.
+data Request {
+  catalogue: List<Hop>,
+  source: Text,
+  target: Text,
+  point: Point,
+  unreadable: List<Text>,
+}
+
+data Unreadable { system: Text }
+
+type Outcome = found(Chain) | no_chain(List<Hop>) | unreadable(Text)
+
+fn expected_outcome(request: Request) -> Outcome {
+  Request { catalogue, source, target, point, unreadable } = request
+  var rejected = List<Hop>()
+  for hops in best_chains(catalogue, source, point) {
+    system = end_of(source, hops)
+    if system == target { return :found(Chain { hops, accuracy_mm: error_of(hops) }) }
+    if unreadable.has(system) { return :unreadable(system) }
+    rejected += catalogue.filter(entry => {
+      entry.from == system and not covers(entry.transformation.area, point)
+    })
+  }
+
+  :no_chain(rejected)
+}
+
+fn actual_outcome(request: Request) -> Outcome {
+  Request { catalogue, source, target, point, unreadable } = request
+  chain = datum_chain.plan(source, target, point, system => {
+    if unreadable.has(system) { fail Unreadable { system } }
+    leaving(catalogue, system)
+  }) catch e {
+    match e {
+      Unreadable(problem) => return :unreadable(problem.system)
+      NoChain(problem) => {
+        expect problem.source == source and problem.target == target
+        return :no_chain(problem.rejected.map(rejection => rejection.hop))
+      }
+    }
+  }
+
+  :found(chain)
+}
+
+fn agreed_outcome(request: Request) -> Outcome {
+  outcome = actual_outcome(request)
+  expect outcome == expected_outcome(request)
+  outcome
 }
 
 fn random_point(edit rng: random.Rng) -> Point {
@@ -91,13 +141,20 @@ fn random_area(edit rng: random.Rng) -> Area {
   }
 }
 
-// Accuracies are small, so that ties are common.
+fn random_system(edit rng: random.Rng) -> Text { systems[rng.below(systems.size)] }
+
+// Accuracies are small, so that ties are common. Some transformations have a second area of use,
+// which may be the same as the first.
 fn random_catalogue(edit rng: random.Rng) -> List<Hop> {
   var catalogue = List<Hop>()
-  for code in 0..rng.below(24) {
-    from = systems[rng.below(systems.size)]
-    to = systems[rng.below(systems.size)]
-    catalogue.push(hop("{code}", from, to, rng.below(4), random_area(edit rng)))
+  for _ in 0..rng.below(24) {
+    code = codes[rng.below(codes.size)]
+    from = random_system(edit rng)
+    to = random_system(edit rng)
+    accuracy_mm = rng.below(4)
+    for _ in 0..if rng.below(4) == 0 { 2 } else { 1 } {
+      catalogue.push(hop(code, from, to, accuracy_mm, random_area(edit rng)))
+    }
   }
 
   rng.shuffle(edit catalogue)
@@ -105,18 +162,23 @@ fn random_catalogue(edit rng: random.Rng) -> List<Hop> {
 }
 
 test "it agrees with a search of every chain, on 2,000 catalogues" {
-  var rng = random.new(1), without_chain = 0, with_long_chain = 0
+  var rng = random.new(1), without_chain = 0, with_long_chain = 0, with_failure = 0
   for _ in 0..2_000 {
     catalogue = random_catalogue(edit rng)
     point = random_point(edit rng)
+    source = random_system(edit rng)
+    unreadable: List<Text> = [random_system(edit rng), random_system(edit rng)]
     for target in systems {
-      match expect_agreement(catalogue, "A", target, point) {
-        none => without_chain += 1
-        some(hops) => if hops >= 3 { with_long_chain += 1 }
+      request = Request { catalogue, source, target, point, unreadable: [] }
+      match agreed_outcome(request) {
+        :found(chain) => if chain.hops.size >= 3 { with_long_chain += 1 }
+        else => without_chain += 1
       }
+
+      if agreed_outcome(Request { ..request, unreadable }) is :unreadable(_) { with_failure += 1 }
     }
   }
 
   // Agreement would show little if the catalogues were all of one kind.
-  expect without_chain > 1_000 and with_long_chain > 200
+  expect without_chain > 1_000 and with_long_chain > 200 and with_failure > 1_000
 }
