@@ -41,12 +41,21 @@ pub spec fn Area.has_meridian(self, longitude: Int) -> Bool {
   }
 }
 
+// How far east it is from one meridian to another.
+pub spec fn eastward(from: Int, to: Int) -> Int {
+  if from <= to { to - from } else { to - from + full_turn }
+}
+
 // Returns the direction in which the point lies outside the area, or none if it's inside.
 pub fn Area.direction_to(self, point: Point) -> Direction? {
   claim (result is none) == @includes(point)
   claim (result is some(:north | :northeast | :northwest)) == (point.latitude > @north)
   claim (result is some(:south | :southeast | :southwest)) == (point.latitude < @south)
   claim (result is none | some(:north | :south)) == @spans_longitude_of(point)
+  claim if not @spans_longitude_of(point) {
+    (result is some(:east | :northeast | :southeast))
+      == (eastward(@east, point.longitude) <= eastward(point.longitude, @west))
+  }
 
   direction(@latitude_side(point), @longitude_side(point))
 }
