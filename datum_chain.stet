@@ -5,7 +5,9 @@ pub module
 
 import ./area
 import ./chain
-import ./rules { connects, is_listed, is_no_worse, is_route, never_revisits, suits, summed_error }
+import ./rules {
+  connects, is_listed, is_no_worse, is_route, is_tie, never_revisits, suits, summed_error, wins_tie,
+}
 import ./search { Search }
 
 must only panic explicitly
@@ -52,6 +54,14 @@ pub fn plan<E>(
     }
   }
 
+  claim if succeeds {
+    every other: List<Hop> {
+      if is_route(other, source, target, point, leaving) and is_tie(result.hops, other) {
+        wins_tie(result.hops, other)
+      }
+    }
+  }
+
   claim if fails NoChain(_) {
     every hops: List<Hop> { not is_route(hops, source, target, point, leaving) }
   }
@@ -79,7 +89,7 @@ pub fn plan<E>(
   while search.current != target {
     invariant search.is_sound() and search.source == source and search.point == point
     invariant every hop in search.seen { is_listed(hop, leaving) }
-    invariant search.is_in_order() and search.has_noted_rejections()
+    invariant search.is_in_order() and search.has_noted_rejections() and search.has_broken_ties()
     invariant search.current == target or not search.has_settled(target)
     invariant every hop: Hop {
       if search.has_settled(hop.from) and hop.from != search.current and is_listed(hop, leaving) {

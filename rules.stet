@@ -48,3 +48,27 @@ pub spec fn is_no_worse(hops: [Hop], other: [Hop]) -> Bool {
   summed_error(hops) < summed_error(other)
     or (summed_error(hops) == summed_error(other) and hops.size <= other.size)
 }
+
+pub spec fn is_tie(hops: [Hop], other: [Hop]) -> Bool {
+  summed_error(hops) == summed_error(other) and hops.size == other.size
+}
+
+// The last place where the two differ decides. Hops that are the same throughout count as a win.
+pub spec fn wins_tie(hops: [Hop], other: [Hop]) -> Bool {
+  last = hops.last() else return true
+  other_last = other.last() else return true
+  if last != other_last { return ranks_before(last, other_last) }
+  wins_tie(hops[..hops.size - 1], other[..other.size - 1])
+}
+
+// The order that NOTES.md gives for two hops into the same system.
+pub spec fn ranks_before(a: Hop, b: Hop) -> Bool {
+  x = a.transformation
+  y = b.transformation
+  if x.code != y.code { return x.code < y.code }
+  if a.from != b.from { return a.from < b.from }
+  if x.area.south != y.area.south { return x.area.south < y.area.south }
+  if x.area.north != y.area.north { return x.area.north < y.area.north }
+  if x.area.west != y.area.west { return x.area.west < y.area.west }
+  x.area.east < y.area.east
+}

@@ -3,7 +3,9 @@
 
 import ./area { Point }
 import ./chain { Chain, Hop, Rejection, Transformation }
-import ./rules { connects, is_no_worse, never_revisits, suits, summed_error }
+import ./rules {
+  connects, is_no_worse, is_tie, never_revisits, ranks_before, suits, summed_error, wins_tie,
+}
 
 part proofs/search
 
@@ -31,14 +33,15 @@ pub type Search {
 
 pub fn Search.new(source: Str, point: Point) -> Search {
   claim result.is_sound() and result.is_in_order() and result.has_noted_rejections()
+  claim result.has_broken_ties()
 
   Search { source, point, current: source }
 }
 
 // Takes in the transformations that leave the current system.
 pub fn Search.expand(edit self, take transformations: List<Transformation>) {
-  proved require @is_sound() and @is_in_order() and @has_noted_rejections()
-  claim @is_sound() and @is_in_order() and @has_noted_rejections()
+  proved require @is_sound() and @is_in_order() and @has_noted_rejections() and @has_broken_ties()
+  claim @is_sound() and @is_in_order() and @has_noted_rejections() and @has_broken_ties()
   claim every hop in old @seen { @seen.has(hop) }
   claim every transformation in old transformations {
     @seen.has(Hop { from: @current, transformation })
@@ -49,7 +52,7 @@ pub fn Search.expand(edit self, take transformations: List<Transformation>) {
   }
 
   for at, transformation in take transformations {
-    invariant @is_sound() and @is_in_order() and @has_noted_rejections()
+    invariant @is_sound() and @is_in_order() and @has_noted_rejections() and @has_broken_ties()
     invariant every hop in old @seen { @seen.has(hop) }
     invariant every i in 0..at {
       @seen.has(Hop { from: @current, transformation: (old transformations)[i] })
@@ -74,8 +77,8 @@ pub fn Search.expand(edit self, take transformations: List<Transformation>) {
 // Settles the unsettled system with the best chain, and makes it the current one. Returns false if
 // no other system can be reached.
 pub fn Search.advance(edit self) -> Bool {
-  proved require @is_sound() and @is_in_order()
-  claim @is_sound() and @is_in_order()
+  proved require @is_sound() and @is_in_order() and @has_broken_ties()
+  claim @is_sound() and @is_in_order() and @has_broken_ties()
   claim result or @is_exhausted()
   claim every system: Text {
     @has_settled(system) == ((old self).has_settled(system) or system == @current)
@@ -84,7 +87,7 @@ pub fn Search.advance(edit self) -> Bool {
   claim result or @current == old @current
 
   while @frontier.pop(comes_before) is some(arrival) {
-    invariant @is_sound() and @is_in_order()
+    invariant @is_sound() and @is_in_order() and @has_broken_ties()
     invariant identical(@settled, old @settled) and @current == old @current
 
     if @is_settled(arrival.hop.transformation.to) { continue }
@@ -99,7 +102,7 @@ pub fn Search.advance(edit self) -> Bool {
 
 // Returns the best chain from the source to the current system.
 pub fn Search.chain(self) -> Chain {
-  proved require @is_sound() and @is_in_order()
+  proved require @is_sound() and @is_in_order() and @has_broken_ties()
   claim every hop in result.hops { @seen.has(hop) and suits(hop, @point) }
   claim connects(result.hops, @source, @current)
   claim never_revisits(result.hops, @source)
@@ -112,10 +115,20 @@ pub fn Search.chain(self) -> Chain {
     @no_route_is_cheaper(other, @current)
   }
 
+  claim every other: List<Hop> {
+    if connects(other, @source, @current)
+        and @has_considered(other)
+        and is_tie(result.hops, other) {
+      wins_tie(result.hops, other)
+    }
+  } by {
+    @chosen_hops_win(result.hops, other, @current)
+  }
+
   var hops = List<Hop>(), system = @current[..]
   while @settled.get(system) is some(arrival) {
     invariant @is_settled(system)
-    invariant every hop in hops { @seen.has(hop) and suits(hop, @point) }
+    invariant every hop in hops { @seen.has(hop) and suits(hop, @point) and @has_chosen(hop) }
     invariant system == if hops.size == 0 { @current } else { hops[hops.size - 1].from }
     invariant hops.size == 0 or hops[0].transformation.to == @current
     invariant every i in 1..hops.size { hops[i].transformation.to == hops[i - 1].from }

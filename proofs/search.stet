@@ -12,11 +12,7 @@ spec fn Search.cost_of(self, system: Str) -> Cost {
 // The arrival is a usable hop from a settled system, and its cost is right.
 spec fn Search.is_real(self, arrival: Arrival) -> Bool {
   hop = arrival.hop
-  @seen.has(hop)
-    and suits(hop, @point)
-    and @is_settled(hop.from)
-    and arrival.cost.error_mm == @cost_of(hop.from).error_mm + hop.transformation.accuracy_mm
-    and arrival.cost.hops == @cost_of(hop.from).hops + 1
+  @seen.has(hop) and suits(hop, @point) and @is_settled(hop.from) and @has_cost(hop, arrival.cost)
 }
 
 // All that the search holds comes from real chains.
@@ -62,6 +58,25 @@ pub spec fn Search.is_in_order(self) -> Bool {
     }
 }
 
+// Of the usable hops that reach a settled system at its cost, the one that ranks first was chosen.
+pub spec fn Search.has_broken_ties(self) -> Bool {
+  every hop in @seen {
+    if suits(hop, @point) and @settled.get(hop.transformation.to) is some(chosen) {
+      if @has_cost(hop, chosen.cost) { chosen.hop == hop or ranks_before(chosen.hop, hop) }
+    }
+  }
+}
+
+// The best chain that ends with this hop has this cost.
+spec fn Search.has_cost(self, hop: Hop, cost: Cost) -> Bool {
+  cost.error_mm == @cost_of(hop.from).error_mm + hop.transformation.accuracy_mm
+    and cost.hops == @cost_of(hop.from).hops + 1
+}
+
+spec fn Search.has_chosen(self, hop: Hop) -> Bool {
+  @settled.get(hop.transformation.to) is some(arrival) and arrival.hop == hop
+}
+
 // `rejected` has just the hops that were seen and don't suit the point, each with its reason.
 pub spec fn Search.has_noted_rejections(self) -> Bool {
   (every rejection in @rejected {
@@ -86,6 +101,26 @@ proof fn Search.no_route_is_cheaper(self, hops: [Hop], end: Str) {
   claim @cost_of(end).is_at_most(summed_error(hops), hops.size)
 
   if hops.last() is some(last) { @no_route_is_cheaper(hops[..hops.size - 1], last.from) }
+}
+
+proof fn Search.chosen_hops_win(self, hops: [Hop], other: [Hop], end: Str) {
+  require @is_sound(), @is_in_order(), @has_broken_ties()
+  require connects(hops, @source, end), every hop in hops { @has_chosen(hop) }
+  require connects(other, @source, end), @has_considered(other)
+  require summed_error(other) == @cost_of(end).error_mm, other.size == @cost_of(end).hops
+  claim wins_tie(hops, other)
+
+  if hops.last() is some(last) and other.last() is some(rival) {
+    @no_route_is_cheaper(other[..other.size - 1], rival.from)
+    prove summed_error(other)
+      == summed_error(other[..other.size - 1]) + rival.transformation.accuracy_mm
+    prove @has_chosen(last)
+    prove @seen.has(rival)
+    prove @has_cost(rival, @cost_of(end))
+    if last == rival {
+      @chosen_hops_win(hops[..hops.size - 1], other[..other.size - 1], last.from)
+    }
+  }
 }
 
 pub proof fn Search.routes_end_settled(self, hops: [Hop], end: Str) {
