@@ -1,7 +1,8 @@
 // `plan` is proved for the lookups that this package passes it. This one stands for all that give
 // the same answer each time: it reads any catalogue, and may fail for any of its systems.
 
-import ./datum_chain { Chain, NoChain, Point, Transformation }
+import ./datum_chain { Chain, Hop, NoChain, Point, Transformation }
+import ./rules { connects, is_no_worse, is_route, is_tie, suits, summed_error, wins_tie }
 
 pub data Catalogue { leaving: Map<Text, List<Transformation>>, unreadable: Set<Text> }
 pub data Unreadable {}
@@ -11,7 +12,8 @@ fn Catalogue.look_up(self, system: Str) -> List<Transformation> fails Unreadable
   @leaving.get(system) else []
 }
 
-// These claims are about what would hurt a surveyor, and use none of the words in rules.stet.
+// The first three claims are about what would hurt a surveyor, and use none of the words in
+// rules.stet.
 pub fn plan_in(catalogue: Catalogue, source: Str, target: Str, point: Point) -> Chain
     fails NoChain | Unreadable {
   // No failure is made up.
@@ -25,5 +27,58 @@ pub fn plan_in(catalogue: Catalogue, source: Str, target: Str, point: Point) -> 
     every hop in result.hops { hop.transformation.accuracy_mm <= result.accuracy_mm }
   }
 
+  // The rest put what `plan` claims of a lookup in terms of the catalogue.
+  claim if succeeds { result.accuracy_mm == summed_error(result.hops) }
+  claim if succeeds { catalogue.has_route(result.hops, source, target, point) }
+  claim every other: List<Hop> {
+    if catalogue.has_route(other, source, target, point) {
+      not (fails NoChain(_))
+        and if succeeds {
+          is_no_worse(result.hops, other)
+            and if is_tie(result.hops, other) { wins_tie(result.hops, other) }
+        }
+    }
+  } by {
+    prove is_route(other, source, target, point, system => catalogue.look_up(system))
+  }
+
   datum_chain.plan(source, target, point, system => catalogue.look_up(system))
+}
+
+// The lookup gives this hop when it's asked.
+pub spec fn Catalogue.offers(self, hop: Hop) -> Bool {
+  not @unreadable.has(hop.from)
+    and @leaving.get(hop.from) is some(listed)
+    and listed.has(hop.transformation)
+}
+
+pub spec fn Catalogue.has_route(self, hops: [Hop], source: Str, target: Str, point: Point) -> Bool {
+  connects(hops, source, target) and every hop in hops { suits(hop, point) and @offers(hop) }
+}
+
+// Sorting a catalogue, or repeating an entry, never changes a surveyor's chain or loses it.
+pub proof fn order_has_no_say(a: Catalogue, b: Catalogue, source: Str, target: Str, point: Point) {
+  require every hop: Hop { a.offers(hop) == b.offers(hop) }
+  claim if plan_in(a, source, target, point) succeeds {
+    not (plan_in(b, source, target, point) fails NoChain(_))
+  }
+
+  claim if plan_in(a, source, target, point) returns chain {
+    if plan_in(b, source, target, point) returns other { chain == other }
+  }
+
+  if plan_in(a, source, target, point) returns chain {
+    prove b.has_route(chain.hops, source, target, point)
+    if plan_in(b, source, target, point) returns other {
+      prove a.has_route(other.hops, source, target, point)
+      only_one_wins(chain.hops, other.hops)
+    }
+  }
+}
+
+proof fn only_one_wins(a: [Hop], b: [Hop]) {
+  require a.size == b.size, wins_tie(a, b), wins_tie(b, a)
+  claim a == b
+
+  if a.size > 0 { only_one_wins(a[..a.size - 1], b[..b.size - 1]) }
 }
