@@ -85,11 +85,21 @@ pub fn plan<E>(
     }
   }
 
+  claim before ask(system, _) { ask(system) never called }
+
+  // A lookup's failure is never passed off as a worse chain, or as there being none.
+  claim if succeeds or fails NoChain(_) { ask never failed }
+
   var search = Search.new(source, point)
   while search.current != target {
     invariant search.is_sound() and search.source == source and search.point == point
     invariant every hop in search.seen { is_listed(hop, leaving) }
     invariant search.is_in_order() and search.has_noted_rejections() and search.has_broken_ties()
+    invariant ask never failed
+    invariant every ask(system, _) returned _ {
+      search.has_settled(system) and system != search.current
+    }
+
     invariant search.current == target or not search.has_settled(target)
     invariant every hop: Hop {
       if search.has_settled(hop.from) and hop.from != search.current and is_listed(hop, leaving) {
@@ -97,7 +107,7 @@ pub fn plan<E>(
       }
     }
 
-    search.expand(leaving(search.current))
+    search.expand(ask(search.current, leaving))
     if not search.advance() {
       prove every end: Text {
         every hops: List<Hop> {
@@ -116,4 +126,11 @@ pub fn plan<E>(
   }
 
   search.chain()
+}
+
+// Every call of the lookup goes through here, since a claim can count a named function's calls, but
+// not a parameter's.
+fn ask<E>(system: Str, leaving: fn(Str) -> List<Transformation> fails E) -> List<Transformation>
+    fails E {
+  leaving(system)
 }

@@ -84,7 +84,7 @@ pub fn Search.advance(edit self) -> Bool {
     @has_settled(system) == ((old self).has_settled(system) or system == @current)
   }
 
-  claim result or @current == old @current
+  claim if result { not (old self).has_settled(@current) } else { @current == old @current }
 
   while @frontier.pop(comes_before) is some(arrival) {
     invariant @is_sound() and @is_in_order() and @has_broken_ties()
