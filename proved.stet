@@ -12,7 +12,7 @@ fn Catalogue.look_up(self, system: Str) -> List<Transformation> fails Unreadable
   @leaving.get(system) else []
 }
 
-// The first three claims are about what would hurt a surveyor, and use none of the words in
+// The first four claims are about what would hurt a surveyor, and use none of the words in
 // rules.stet.
 pub fn plan_in(catalogue: Catalogue, source: Str, target: Str, point: Point) -> Chain
     fails NoChain | Unreadable {
@@ -26,6 +26,8 @@ pub fn plan_in(catalogue: Catalogue, source: Str, target: Str, point: Point) -> 
   claim if succeeds {
     every hop in result.hops { hop.transformation.accuracy_mm <= result.accuracy_mm }
   }
+
+  claim never panics
 
   // The rest put what `plan` claims of a lookup in terms of the catalogue.
   claim if succeeds { result.accuracy_mm == summed_error(result.hops) }

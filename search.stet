@@ -13,6 +13,7 @@ must only panic explicitly
 
 // What chains are ranked by: the summed error first, and then the number of hops.
 type Cost { error_mm: i128, hops: Size }
+  claim 0 <= @error_mm <= @hops * Int.max_value()
 
 // The end of a chain from the source. The rest of it is the best chain to `hop.from`.
 type Arrival { hop: Hop, cost: Cost }
@@ -42,6 +43,8 @@ pub fn Search.new(source: Str, point: Point) -> Search {
 pub fn Search.expand(edit self, take transformations: List<Transformation>) {
   proved require @is_sound() and @is_in_order() and @has_noted_rejections() and @has_broken_ties()
   claim @is_sound() and @is_in_order() and @has_noted_rejections() and @has_broken_ties()
+  claim never panics
+  claim terminates
   claim every hop in old @seen { @seen.has(hop) }
   claim every transformation in old transformations {
     @seen.has(Hop { from: @current, transformation })
@@ -79,6 +82,7 @@ pub fn Search.expand(edit self, take transformations: List<Transformation>) {
 pub fn Search.advance(edit self) -> Bool {
   proved require @is_sound() and @is_in_order() and @has_broken_ties()
   claim @is_sound() and @is_in_order() and @has_broken_ties()
+  claim terminates
   claim result or @is_exhausted()
   claim every system: Text {
     @has_settled(system) == ((old self).has_settled(system) or system == @current)
@@ -103,6 +107,7 @@ pub fn Search.advance(edit self) -> Bool {
 // Returns the best chain from the source to the current system.
 pub fn Search.chain(self) -> Chain {
   proved require @is_sound() and @is_in_order() and @has_broken_ties()
+  claim terminates
   claim every hop in result.hops { @seen.has(hop) and suits(hop, @point) }
   claim connects(result.hops, @source, @current)
   claim never_revisits(result.hops, @source)
@@ -127,6 +132,7 @@ pub fn Search.chain(self) -> Chain {
 
   var hops = List<Hop>(), system = @current[..]
   while @settled.get(system) is some(arrival) {
+    decreases @cost_of(system).hops
     invariant @is_settled(system)
     invariant every hop in hops { @seen.has(hop) and suits(hop, @point) and @has_chosen(hop) }
     invariant system == if hops.size == 0 { @current } else { hops[hops.size - 1].from }

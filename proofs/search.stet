@@ -19,9 +19,12 @@ spec fn Search.is_real(self, arrival: Arrival) -> Bool {
 pub spec fn Search.is_sound(self) -> Bool {
   @is_settled(@current)
     and @cost_of(@current) == @current_cost
+    and @current_cost.hops <= @settled.size
     and not @settled.has(@source)
     and (every system, arrival in @settled {
-      arrival.hop.transformation.to == system and @is_real(arrival)
+      arrival.hop.transformation.to == system
+        and @is_real(arrival)
+        and arrival.cost.hops <= @settled.size
     })
     and every arrival in @frontier.items() { @is_real(arrival) }
 }
@@ -50,7 +53,6 @@ spec fn Search.accounts_for(self, hop: Hop) -> Bool {
 // Systems have been settled cheapest first, and no usable hop has been overlooked.
 pub spec fn Search.is_in_order(self) -> Bool {
   is_heap(@frontier.items(), comes_before)
-    and @current_cost.error_mm >= 0
     and (every _, arrival in @settled { not @current_cost.is_less(arrival.cost) })
     and (every arrival in @frontier.items() { not arrival.cost.is_less(@current_cost) })
     and every hop in @seen {
