@@ -74,6 +74,13 @@ pub fn plan<E>(
     }
   }
 
+  // No hop is blamed that the point couldn't have got to.
+  claim if fails NoChain(problem) {
+    every rejection in problem.rejected {
+      any hops: List<Hop> { is_route(hops, source, rejection.hop.from, point, leaving) }
+    }
+  }
+
   // Wherever the point can be moved to, no hop that turns it away goes unreported.
   claim if fails NoChain(problem) {
     every hop: Hop {
@@ -115,6 +122,19 @@ pub fn plan<E>(
         }
       } by {
         search.routes_end_settled(hops, end)
+      }
+
+      prove every rejection in search.rejected {
+        any hops: List<Hop> { is_route(hops, source, rejection.hop.from, point, leaving) }
+      } by {
+        search.settled_is_reached(rejection.hop.from)
+        prove is_route(
+          search.route_to(rejection.hop.from),
+          source,
+          rejection.hop.from,
+          point,
+          leaving,
+        )
       }
 
       fail NoChain { source, target, rejected: search.rejected }

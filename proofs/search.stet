@@ -135,3 +135,24 @@ pub proof fn Search.routes_end_settled(self, hops: [Hop], end: Str) {
 
   if hops.last() is some(last) { @routes_end_settled(hops[..hops.size - 1], last.from) }
 }
+
+// The last hops of the chain to a system, up to that many of them.
+spec fn Search.hops_to(self, system: Str, count: Int) -> [Hop] {
+  decreases max(count, 0)
+
+  if count <= 0 { return [] }
+  arrival = @settled.get(system) else return []
+  @hops_to(arrival.hop.from, count - 1) + [arrival.hop]
+}
+
+pub spec fn Search.route_to(self, system: Str) -> [Hop] { @hops_to(system, @cost_of(system).hops) }
+
+pub proof fn Search.settled_is_reached(self, system: Str) {
+  require @is_sound(), @has_settled(system)
+  claim connects(@route_to(system), @source, system)
+  claim every hop in @route_to(system) { @seen.has(hop) and suits(hop, @point) }
+  claim @route_to(system).size == @cost_of(system).hops
+  decreases @cost_of(system).hops
+
+  if @settled.get(system) is some(arrival) { @settled_is_reached(arrival.hop.from) }
+}
