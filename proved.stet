@@ -70,11 +70,7 @@ pub proof fn order_has_no_say(a: Catalogue, b: Catalogue, source: Str, target: S
   }
 
   if plan_in(a, source, target, point) returns chain {
-    prove b.has_route(chain.hops, source, target, point)
-    if plan_in(b, source, target, point) returns other {
-      prove a.has_route(other.hops, source, target, point)
-      only_one_wins(chain.hops, other.hops)
-    }
+    if plan_in(b, source, target, point) returns other { only_one_wins(chain.hops, other.hops) }
   }
 }
 

@@ -114,8 +114,6 @@ proof fn Search.chosen_hops_win(self, hops: [Hop], other: [Hop], end: Str) {
 
   if hops.last() is some(last) and other.last() is some(rival) {
     @no_route_is_cheaper(other[..other.size - 1], rival.from)
-    prove summed_error(other)
-      == summed_error(other[..other.size - 1]) + rival.transformation.accuracy_mm
     prove @has_chosen(last)
     prove @seen.has(rival)
     prove @has_cost(rival, @cost_of(end))
