@@ -152,5 +152,9 @@ pub fn plan<E>(
 // not a parameter's.
 fn ask<E>(system: Str, leaving: fn(Str) -> List<Transformation> fails E) -> List<Transformation>
     fails E {
+  // `plan`'s claims wouldn't see a failure that was hidden here. The prover calls this claim empty
+  // where the lookup can't fail, but proved.stet's can.
+  claim succeeds == (leaving(system) succeeds)
+
   leaving(system)
 }
