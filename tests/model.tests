@@ -144,7 +144,7 @@ fn random_area(edit rng: random.Rng) -> Area {
 fn random_system(edit rng: random.Rng) -> Text { systems[rng.below(systems.size)] }
 
 // Accuracies are small, so that ties are common. Some transformations have a second area of use,
-// which may be the same as the first.
+// and some entries are listed twice.
 fn random_catalogue(edit rng: random.Rng) -> List<Hop> {
   var catalogue = List<Hop>()
   for _ in 0..rng.below(24) {
@@ -155,6 +155,8 @@ fn random_catalogue(edit rng: random.Rng) -> List<Hop> {
     for _ in 0..if rng.below(4) == 0 { 2 } else { 1 } {
       catalogue.push(hop(code, from, to, accuracy_mm, random_area(edit rng)))
     }
+
+    if rng.below(8) == 0 { catalogue.push(catalogue[rng.below(catalogue.size)]) }
   }
 
   rng.shuffle(edit catalogue)

@@ -29,6 +29,12 @@ test "a hop is reported once, however many ways lead to it" {
   expect failure(catalogue, "A", "Z").rejected.size == 1
 }
 
+test "a hop that's listed twice is reported twice" {
+  twice = hop("1", "A", "Z", 1, further_north)
+  catalogue = [twice, twice, hop("2", "A", "Z", 1, further_west), twice]
+  expect failure(catalogue, "A", "Z").rejected.map(rejection => rejection.hop) == catalogue
+}
+
 test "the message names each rejected hop and the reason" {
   catalogue = [hop("1", "A", "Z", 20, further_north), hop("2", "A", "Z", 300, further_west)]
   expect "{failure(catalogue, "A", "Z")}".split_text("; ").list() == [
