@@ -66,6 +66,8 @@ pub fn plan<E>(
     every hops: List<Hop> { not is_route(hops, source, target, point, leaving) }
   }
 
+  claim if fails NoChain(problem) { problem.source == source and problem.target == target }
+
   // Each reason that's given is true.
   claim if fails NoChain(problem) {
     every rejection in problem.rejected {

@@ -5,10 +5,10 @@ import ./datum_chain { Chain, Hop, NoChain, Point, Transformation }
 import ./rules { connects, is_no_worse, is_route, is_tie, suits, summed_error, wins_tie }
 
 pub data Catalogue { leaving: Map<Text, List<Transformation>>, unreadable: Set<Text> }
-pub data Unreadable {}
+pub data Unreadable { system: Text }
 
 fn Catalogue.look_up(self, system: Str) -> List<Transformation> fails Unreadable {
-  if @unreadable.has(system) { fail Unreadable {} }
+  if @unreadable.has(system) { fail Unreadable { system } }
   @leaving.get(system) else []
 }
 
@@ -17,7 +17,7 @@ fn Catalogue.look_up(self, system: Str) -> List<Transformation> fails Unreadable
 pub fn plan_in(catalogue: Catalogue, source: Str, target: Str, point: Point) -> Chain
     fails NoChain | Unreadable {
   // No failure is made up.
-  claim if fails Unreadable(_) { catalogue.unreadable.size > 0 }
+  claim if fails Unreadable(problem) { catalogue.unreadable.has(problem.system) }
 
   // A point is never left as it is when it needed moving.
   claim if succeeds { result.hops.is_empty() == (source == target) }
