@@ -97,7 +97,6 @@ pub Area is Shown {
 // Writes an angle exactly, as in "2.5°W".
 fn degrees(angle: Longitude, positive: Str, negative: Str) -> Text {
   magnitude = angle.abs()
-  var number = "{magnitude / 1_000_000}.{(magnitude % 1_000_000).zero_pad(6)}"
-  while number.ends_with("0") { _ = number.pop() }
-  "{number.trim_suffix(".")}°{if angle < 0 { negative } else { positive }}"
+  number = "{magnitude / 1_000_000}.{(magnitude % 1_000_000).zero_pad(6)}"
+  "{number.without_trailing_zeros()}°{if angle < 0 { negative } else { positive }}"
 }
