@@ -10,7 +10,7 @@ import ./rules {
 }
 import ./search { Search }
 
-must only panic explicitly
+must not panic
 
 pub type Latitude = area.Latitude
 pub type Longitude = area.Longitude
