@@ -1,6 +1,9 @@
 # Notes
 
 ## Open questions
+- **Should a lookup's failure be wrapped?** It's passed on unchanged. So if a lookup calls `plan` and
+  lets that call's `NoChain` out, it passes for the outer call's, against rule 5. Wrapping it in a
+  type of its own would stop that, but would change what every caller catches.
 - **Is one lookup enough?** SPEC.md speaks of "lookups". The planner takes one function, and calls
   it for each system. An answer holds each transformation's accuracy and area, so they can't come
   from different versions of the catalogue.

@@ -29,7 +29,8 @@ pub type NoChain = chain.NoChain
 // with a NoChain, which says which hops were rejected and why.
 //
 // `leaving` lists the transformations that leave a system. It's asked about each system at most
-// once, and if it fails, so does this call, with the same failure.
+// once, and if it fails, so does this call, with the same failure. So a lookup that calls `plan`
+// itself has to catch that call's NoChain, or it will pass for this one's.
 pub fn plan<E>(
   source: Str,
   target: Str,

@@ -66,3 +66,11 @@ test "the order of a lookup's answer doesn't decide whether a failure is met" {
   Registry.list.answer_next(:down)
   expect datum_chain.plan("A", "Z", here, look_up) fails RegistryDown { system: "B" }
 }
+
+// This is an open question in NOTES.md. There is a chain from A to Z.
+test "a NoChain from a lookup that plans for itself is passed on, like any other failure" {
+  expect datum_chain.plan("A", "Z", here, system => {
+    _ = datum_chain.plan(system, "E", here, look_up)
+    look_up(system)
+  }) fails NoChain { source: "A", target: "E", .. }
+}
