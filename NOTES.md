@@ -1,6 +1,9 @@
 # Notes
 
 ## Open questions
+- **Does a lookup have to query SQL or HTTP as it goes?** It's a `readonly fn`, and Stet refuses its
+  own `db.all` and `web.Client` there, even to read. So such a catalogue is loaded first. A plain `fn`
+  would allow them, but then nothing would keep rule 6.
 - **Should a lookup's failure be wrapped?** It's passed on unchanged. So if a lookup calls `plan` and
   lets that call's `NoChain` out, it passes for the outer call's, against rule 5. Wrapping it in a
   type of its own would stop that, but would change what every caller catches.

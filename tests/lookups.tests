@@ -3,7 +3,7 @@
 import datum_chain { Hop, NoChain, Transformation }
 import ./catalogues { codes, further_north, here, hop, leaving }
 
-// A catalogue that's kept outside the program, as in a database.
+// A catalogue that's kept outside the program.
 port Registry {
   list(system: Str) readonly within 5s -> listed(List<Transformation>) | down
 }
