@@ -34,11 +34,27 @@ pub Rejection is Shown {
   }
 }
 
+// A hub can reject a thousand hops, and nobody would read them all in a message.
+const max_shown = 10
+
 // This is one line, since a log would escape any line breaks.
 pub NoChain is Shown {
   fn text(self) -> Text {
     headline = "no chain from {@source} to {@target}"
     if @rejected.is_empty() { return "{headline}: the catalogue doesn't link them" }
-    "{headline} for this point" + @rejected.map(rejection => "; rejected {rejection}").join("")
+
+    opening = "{headline} for this point"
+    count = @rejected.size
+    if count <= max_shown { return opening + @reasons(_ => true).join("") }
+
+    reasons = @reasons(end => end == @target) + @reasons(end => end != @target)
+    opening + reasons.first_items(max_shown).join("") + "; and {count - max_shown} more"
   }
+}
+
+// The message's part for each reported hop that would end at a wanted system.
+fn NoChain.reasons(self, is_wanted: fn(Str) -> Bool) -> List<Text> {
+  @rejected.filter_map(rejection => {
+    if is_wanted(rejection.hop.transformation.to) { "; rejected {rejection}" } else { none }
+  })
 }

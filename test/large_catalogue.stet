@@ -42,7 +42,12 @@ fn main() {
 
   _ = datum_chain.plan("0", "unlisted", point, leaving) catch e {
     if e.rejected.size != system_count { panic("got {e.rejected.size} rejected hops") }
-    if "{e}".count("; rejected") != system_count { panic("the message doesn't name each hop") }
+    message = "{e}"
+    if message.count("; rejected") != 10
+        or not message.ends_with("; and {system_count - 10} more") {
+      panic("the message doesn't show ten hops and count the rest")
+    }
+
     return
   }
 

@@ -51,3 +51,34 @@ test "systems that aren't linked at all have no rejected hops" {
   expect problem.rejected.is_empty()
   expect "{problem}" == "no chain from A to Z: the catalogue doesn't link them"
 }
+
+// One rejected hop from A to each of these systems, with its position as its code.
+fn rejected_hops_to(ends: Str) -> List<Hop> {
+  systems = ends.words().list()
+  List.filled_by(systems.size, at => hop("{at}", "A", systems[at], 1, further_north))
+}
+
+fn parts_for(problem: NoChain, positions: [Int]) -> Text {
+  positions.map(at => "; rejected {problem.rejected[at]}").join("")
+}
+
+test "a message shows up to ten hops in the order that they're reported" {
+  problem = failure(rejected_hops_to("B B B Z B B B B B Z"), "A", "Z")
+  expect "{problem}"
+    == "no chain from A to Z for this point" + parts_for(problem, [0, 1, 2, 3, 4, 5, 6, 7, 8, 9])
+}
+
+test "of more than ten, it shows those that end at the target first, and counts the rest" {
+  catalogue = rejected_hops_to("B B B Z B B B B B B Z")
+  problem = failure(catalogue, "A", "Z")
+  expect problem.rejected.map(rejection => rejection.hop) == catalogue
+
+  shown = parts_for(problem, [3, 10, 0, 1, 2, 4, 5, 6, 7, 8])
+  expect "{problem}" == "no chain from A to Z for this point{shown}; and 1 more"
+}
+
+test "it shows only ten, even if more would end at the target" {
+  problem = failure(rejected_hops_to("B Z Z Z Z Z Z Z Z Z Z Z"), "A", "Z")
+  shown = parts_for(problem, [1, 2, 3, 4, 5, 6, 7, 8, 9, 10])
+  expect "{problem}" == "no chain from A to Z for this point{shown}; and 2 more"
+}
