@@ -6,8 +6,14 @@ import ./area { Area, Direction }
 pub type Millimetres = Int where 0 <= it
 
 // A published transformation, as a lookup lists it under the system that it leaves. `accuracy_mm`
-// is its error, so a smaller number is better.
-pub data Transformation { code: Text, to: Text, accuracy_mm: Millimetres, area: Area }
+// is its error, so a smaller number is better. One that has no backward accuracy is one-way.
+pub data Transformation {
+  code: Text,
+  to: Text,
+  accuracy_mm: Millimetres,
+  area: Area,
+  backward_accuracy_mm: Millimetres? = none,
+}
 
 pub data Hop { from: Text, transformation: Transformation }
 

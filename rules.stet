@@ -70,5 +70,8 @@ pub spec fn ranks_before(a: Hop, b: Hop) -> Bool {
   if x.area.south != y.area.south { return x.area.south < y.area.south }
   if x.area.north != y.area.north { return x.area.north < y.area.north }
   if x.area.west != y.area.west { return x.area.west < y.area.west }
-  x.area.east < y.area.east
+  if x.area.east != y.area.east { return x.area.east < y.area.east }
+  unused_mm = x.backward_accuracy_mm else return false
+  other_unused_mm = y.backward_accuracy_mm else return true
+  unused_mm < other_unused_mm
 }

@@ -11,6 +11,9 @@ part proofs/search
 
 must only panic explicitly
 
+// In a tie, a one-way hop comes after any that has an accuracy in its unused direction.
+const one_way_rank: i128 = i128(Int.max_value()) + 1
+
 // What chains are ranked by: the summed error first, and then the number of hops.
 type Cost { error_mm: i128, hops: Size }
   claim 0 <= @error_mm <= @hops * Int.max_value()
@@ -170,7 +173,8 @@ fn comes_before(a: Arrival, b: Arrival) -> Bool {
 
 // This has every part of a hop but its accuracy, which the cost and `from` imply. So different hops
 // never rank as equal, and a catalogue's order has no say in the answer.
-fn tie_key(hop: Hop) -> (Str, Str, Str, Int, Int, Int, Int) {
-  Transformation { code, to, area, .. } = hop.transformation
-  (code[..], hop.from[..], to[..], area.south, area.north, area.west, area.east)
+fn tie_key(hop: Hop) -> (Str, Str, Str, Int, Int, Int, Int, i128) {
+  Transformation { code, to, area, backward_accuracy_mm, .. } = hop.transformation
+  unused_mm = if backward_accuracy_mm is some(mm) { i128(mm) } else { one_way_rank }
+  (code[..], hop.from[..], to[..], area.south, area.north, area.west, area.east, unused_mm)
 }

@@ -10,6 +10,11 @@ pub fn hop(code: Str, from: Str, to: Str, accuracy_mm: Millimetres, area: Area =
   Hop { from, transformation: Transformation { code, to, accuracy_mm, area } }
 }
 
+// The same entry, with that accuracy when it's run backward.
+pub fn with_backward(entry: Hop, backward_accuracy_mm: Millimetres?) -> Hop {
+  Hop { ..entry, transformation: Transformation { ..entry.transformation, backward_accuracy_mm } }
+}
+
 pub fn leaving(catalogue: [Hop], system: Str) -> List<Transformation> {
   catalogue.filter(entry => entry.from == system).map(entry => entry.transformation)
 }

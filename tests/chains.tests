@@ -1,5 +1,5 @@
 import datum_chain { Area, Chain, NoChain }
-import ./catalogues { codes, further_north, hop, nearby, plan_in }
+import ./catalogues { codes, further_north, hop, nearby, plan_in, with_backward }
 
 test "two accurate hops beat one rough one" {
   first = hop("ab", "A", "B", 100)
@@ -66,6 +66,26 @@ test "of a transformation's areas, the lower south wins, and then north, west an
   expect plan_in([loser, winner], "A", "B").hops == [winner]
 }
 
+test "of hops that are level on all that, the more accurate in its unused direction wins" {
+  level = hop("t", "A", "B", 5)
+  winner = with_backward(level, each(0, 6, Int.max_value() - 1))
+  loser = each(level, with_backward(level, Int.max_value()))
+  expect plan_in([winner, loser], "A", "B").hops == [winner]
+  expect plan_in([loser, winner], "A", "B").hops == [winner]
+}
+
+test "a one-way hop comes after even the roughest that can be run backward" {
+  one_way = hop("t", "A", "B", 5)
+  roughest = with_backward(one_way, Int.max_value())
+  expect plan_in([one_way, roughest], "A", "B").hops == [roughest]
+  expect plan_in([roughest, one_way], "A", "B").hops == [roughest]
+}
+
+test "the unused direction counts only after the area" {
+  winner = hop("t", "A", "B", 5, Area { ..nearby, east: 9 })
+  expect plan_in([with_backward(hop("t", "A", "B", 5), 0), winner], "A", "B").hops == [winner]
+}
+
 test "loops that add no error aren't followed" {
   catalogue = [
     hop("aa", "A", "A", 0),
@@ -85,7 +105,8 @@ test "a system needs no hops to get to itself" {
 }
 
 test "a transformation isn't run backward" {
-  expect plan_in([hop("ab", "A", "B", 1)], "B", "A") fails NoChain { .. }
+  entry = with_backward(hop("ab", "A", "B", 1), each(none, some(1)))
+  expect plan_in([entry], "B", "A") fails NoChain { .. }
 }
 
 test "the largest accuracies add up exactly" {

@@ -1,8 +1,8 @@
 // Compares the planner with a search of every chain, which uses none of the package's code.
 
-import datum_chain { Area, Chain, Hop, NoChain, Point }
+import datum_chain { Area, Chain, Hop, Millimetres, NoChain, Point }
 import random
-import ./catalogues { hop, leaving }
+import ./catalogues { hop, leaving, with_backward }
 
 // The world is a coarse grid, so that points often fall on edges, poles and the antimeridian.
 const grid = 45_000_000
@@ -48,7 +48,7 @@ fn valid_chains(catalogue: [Hop], source: Str, point: Point) -> List<List<Hop>> 
 fn error_of(hops: [Hop]) -> Int { hops.sum(step => Int(step.transformation.accuracy_mm)) }
 
 // What NOTES.md ranks chains by.
-fn rank(hops: [Hop]) -> (Int, Int, List<(List<Text>, List<Int>)>) {
+fn rank(hops: [Hop]) -> (Int, Int, List<(List<Text>, List<Int>)>, List<(Bool, Int)>) {
   ties = hops.reversed().map(step => {
     area = step.transformation.area
     names: List<Text> = [step.transformation.code, step.from, step.transformation.to]
@@ -56,7 +56,11 @@ fn rank(hops: [Hop]) -> (Int, Int, List<(List<Text>, List<Int>)>) {
     (names, edges)
   })
 
-  (error_of(hops), hops.size, ties)
+  unused = hops.reversed().map(step => {
+    if step.transformation.backward_accuracy_mm is some(mm) { (false, Int(mm)) } else { (true, 0) }
+  })
+
+  (error_of(hops), hops.size, ties, unused)
 }
 
 // The best chain to each system that the point can get to, best first.
@@ -143,8 +147,12 @@ fn random_area(edit rng: random.Rng) -> Area {
 
 fn random_system(edit rng: random.Rng) -> Text { systems[rng.below(systems.size)] }
 
-// Accuracies are small, so that ties are common. Some transformations have a second area of use,
-// and some entries are listed twice.
+fn random_backward_accuracy(edit rng: random.Rng) -> Millimetres? {
+  if rng.below(2) == 0 { none } else { rng.below(4) }
+}
+
+// Accuracies are small, so that ties are common. Some transformations have a second area of use or
+// backward accuracy, and some entries are listed twice.
 fn random_catalogue(edit rng: random.Rng) -> List<Hop> {
   var catalogue = List<Hop>()
   for _ in 0..rng.below(24) {
@@ -153,7 +161,8 @@ fn random_catalogue(edit rng: random.Rng) -> List<Hop> {
     to = random_system(edit rng)
     accuracy_mm = rng.below(4)
     for _ in 0..if rng.below(4) == 0 { 2 } else { 1 } {
-      catalogue.push(hop(code, from, to, accuracy_mm, random_area(edit rng)))
+      entry = hop(code, from, to, accuracy_mm, random_area(edit rng))
+      catalogue.push(with_backward(entry, random_backward_accuracy(edit rng)))
     }
 
     if rng.below(8) == 0 { catalogue.push(catalogue[rng.below(catalogue.size)]) }
