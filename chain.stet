@@ -15,7 +15,17 @@ pub data Transformation {
   backward_accuracy_mm: Millimetres? = none,
 }
 
-pub data Hop { from: Text, transformation: Transformation }
+// A transformation as it's published, with the system that it leaves. The second lookup lists these
+// under the system that they arrive at.
+pub data Published { from: Text, transformation: Transformation }
+
+// How the default for the second lookup answers, so that the planner can tell it from one that
+// lists nothing. `plan` never fails with it.
+pub data NoLookup {}
+
+// A hop is given as it's travelled. So a backward one keeps the published code and area, but has
+// the two systems swapped, and the two accuracies.
+pub data Hop { from: Text, transformation: Transformation, is_backward: Bool = false }
 
 // The hops are in the order to apply them. `accuracy_mm` is the sum of their accuracies, in a type
 // that's wide enough for any chain.
@@ -28,9 +38,24 @@ pub data Rejection { hop: Hop, direction: Direction }
 // system that the point can be moved to. If it's empty, no choice of point would have helped.
 pub data NoChain { source: Text, target: Text, rejected: List<Rejection> }
 
+// Returns the hop that runs it backward, or none if it's one-way.
+pub fn Published.reversed(self) -> Hop? {
+  Transformation { code, to, accuracy_mm, area, backward_accuracy_mm } = @transformation
+  transformation = Transformation {
+    code,
+    to: @from,
+    accuracy_mm: try backward_accuracy_mm,
+    area,
+    backward_accuracy_mm: accuracy_mm,
+  }
+
+  Hop { from: to, transformation, is_backward: true }
+}
+
 pub Hop is Shown {
   fn text(self) -> Text {
-    "{@from} -> {@transformation.to} by {@transformation.code} ({@transformation.accuracy_mm} mm)"
+    Transformation { code, to, accuracy_mm, .. } = @transformation
+    "{@from} -> {to} by {code}{if @is_backward { " reversed" } else { "" }} ({accuracy_mm} mm)"
   }
 }
 

@@ -19,30 +19,36 @@ pub type Area = area.Area
 pub type Direction = area.Direction
 pub type Millimetres = chain.Millimetres
 pub type Transformation = chain.Transformation
+pub type Published = chain.Published
 pub type Hop = chain.Hop
 pub type Chain = chain.Chain
 pub type Rejection = chain.Rejection
 pub type NoChain = chain.NoChain
+pub type NoLookup = chain.NoLookup
 
-// Returns the chain from `source` to `target` with the smallest summed error, and then the fewest
-// hops, among those whose every hop's area of use includes the point. If there is none, it fails
-// with a NoChain, which says which hops were rejected and why.
+// Returns the chain from `source` to `target` with the smallest summed error, then the fewest hops,
+// and then the fewest backward ones, among those whose every hop's area of use includes the point.
+// If there is none, it fails with a NoChain, which says which hops were rejected and why.
 //
-// `leaving` lists the transformations that leave a system. It's asked about each system at most
-// once, and if it fails, so does this call, with the same failure. So a lookup that calls `plan`
-// itself has to catch that call's NoChain, or it will pass for this one's.
+// `leaving` lists the transformations that leave a system, and `arriving` those that arrive at one.
+// Backward hops come only from `arriving`, so if it's left out, there are none.
+//
+// Each lookup is asked about each system at most once, and if it fails, so does this call, with the
+// same failure. So a lookup that calls `plan` itself has to catch that call's NoChain, or it will
+// pass for this one's.
 pub fn plan<E>(
   source: Str,
   target: Str,
   point: Point,
   leaving: readonly fn(Str) -> List<Transformation> fails E,
+  arriving: readonly fn(Str) -> List<Published> fails NoLookup | E = no_lookup,
 ) -> Chain fails NoChain | E {
   claim if succeeds {
     every hop in result.hops { suits(hop, point) }
   }
 
   claim if succeeds {
-    every hop in result.hops { is_listed(hop, leaving) }
+    every hop in result.hops { is_listed(hop, leaving, arriving) }
   }
 
   claim if succeeds { connects(result.hops, source, target) }
@@ -51,20 +57,22 @@ pub fn plan<E>(
 
   claim if succeeds {
     every other: List<Hop> {
-      if is_route(other, source, target, point, leaving) { is_no_worse(result.hops, other) }
+      if is_route(other, source, target, point, leaving, arriving) {
+        is_no_worse(result.hops, other)
+      }
     }
   }
 
   claim if succeeds {
     every other: List<Hop> {
-      if is_route(other, source, target, point, leaving) and is_tie(result.hops, other) {
+      if is_route(other, source, target, point, leaving, arriving) and is_tie(result.hops, other) {
         wins_tie(result.hops, other)
       }
     }
   }
 
   claim if fails NoChain(_) {
-    every hops: List<Hop> { not is_route(hops, source, target, point, leaving) }
+    every hops: List<Hop> { not is_route(hops, source, target, point, leaving, arriving) }
   }
 
   claim if fails NoChain(problem) { problem.source == source and problem.target == target }
@@ -72,7 +80,7 @@ pub fn plan<E>(
   // Each reason that's given is true.
   claim if fails NoChain(problem) {
     every rejection in problem.rejected {
-      is_listed(rejection.hop, leaving)
+      is_listed(rejection.hop, leaving, arriving)
         and rejection.hop.transformation.area.direction_to(point) == rejection.direction
     }
   }
@@ -80,7 +88,9 @@ pub fn plan<E>(
   // No hop is blamed that the point couldn't have got to.
   claim if fails NoChain(problem) {
     every rejection in problem.rejected {
-      any hops: List<Hop> { is_route(hops, source, rejection.hop.from, point, leaving) }
+      any hops: List<Hop> {
+        is_route(hops, source, rejection.hop.from, point, leaving, arriving)
+      }
     }
   }
 
@@ -88,7 +98,8 @@ pub fn plan<E>(
   claim if fails NoChain(problem) {
     every hop: Hop {
       every hops: List<Hop> {
-        if is_route(hops, source, hop.from, point, leaving) and is_listed(hop, leaving) {
+        if is_route(hops, source, hop.from, point, leaving, arriving)
+            and is_listed(hop, leaving, arriving) {
           suits(hop, point) or any rejection in problem.rejected { rejection.hop == hop }
         }
       }
@@ -96,39 +107,49 @@ pub fn plan<E>(
   }
 
   claim before ask(system, _) { ask(system) never called }
+  claim before ask_second(system, _) { ask_second(system) never called and ask(system) returned _ }
 
   // A lookup's failure is never passed off as a worse chain, or as there being none.
-  claim if succeeds or fails NoChain(_) { ask never failed }
+  claim if succeeds or fails NoChain(_) { ask never failed and ask_second never failed }
 
   var search = Search.new(source, point)
   while search.current != target {
     invariant search.is_sound() and search.source == source and search.point == point
-    invariant every hop in search.seen { is_listed(hop, leaving) }
+    invariant every hop in search.seen { is_listed(hop, leaving, arriving) }
     invariant search.is_in_order() and search.has_noted_rejections() and search.has_broken_ties()
-    invariant ask never failed
+    invariant ask never failed and ask_second never failed
     invariant every ask(system, _) returned _ {
+      search.has_settled(system) and system != search.current
+    }
+
+    invariant every ask_second(system, _) returned _ {
       search.has_settled(system) and system != search.current
     }
 
     invariant search.current == target or not search.has_settled(target)
     invariant every hop: Hop {
-      if search.has_settled(hop.from) and hop.from != search.current and is_listed(hop, leaving) {
+      if search.has_settled(hop.from)
+          and hop.from != search.current
+          and is_listed(hop, leaving, arriving) {
         search.seen.has(hop)
       }
     }
 
     search.expand(ask(search.current, leaving))
+    if ask_second(search.current, arriving) is some(listed) { search.expand_backward(listed) }
     if not search.advance() {
       prove every end: Text {
         every hops: List<Hop> {
-          if is_route(hops, source, end, point, leaving) { search.has_settled(end) }
+          if is_route(hops, source, end, point, leaving, arriving) { search.has_settled(end) }
         }
       } by {
         search.routes_end_settled(hops, end)
       }
 
       prove every rejection in search.rejected {
-        any hops: List<Hop> { is_route(hops, source, rejection.hop.from, point, leaving) }
+        any hops: List<Hop> {
+          is_route(hops, source, rejection.hop.from, point, leaving, arriving)
+        }
       } by {
         search.settled_is_reached(rejection.hop.from)
         prove is_route(
@@ -137,6 +158,7 @@ pub fn plan<E>(
           rejection.hop.from,
           point,
           leaving,
+          arriving,
         )
       }
 
@@ -145,14 +167,17 @@ pub fn plan<E>(
   }
 
   prove every hops: List<Hop> {
-    if is_route(hops, source, target, point, leaving) { search.has_considered(hops) }
+    if is_route(hops, source, target, point, leaving, arriving) { search.has_considered(hops) }
   }
 
   search.chain()
 }
 
-// Every call of the lookup goes through here, since a claim can count a named function's calls, but
-// not a parameter's.
+// Stands in for a second lookup that's left out. It's public only because a default has to be.
+pub fn no_lookup(_system: Str) -> List<Published> fails NoLookup { fail NoLookup {} }
+
+// Every call of the first lookup goes through here, since a claim can count a named function's
+// calls, but not a parameter's.
 fn ask<E>(system: Str, leaving: fn(Str) -> List<Transformation> fails E) -> List<Transformation>
     fails E {
   // `plan`'s claims wouldn't see a failure that was hidden here. The prover calls this claim empty
@@ -160,4 +185,14 @@ fn ask<E>(system: Str, leaving: fn(Str) -> List<Transformation> fails E) -> List
   claim succeeds == (leaving(system) succeeds)
 
   leaving(system)
+}
+
+// The same for the second lookup. Returns none if the caller passed none.
+fn ask_second<E>(
+  system: Str,
+  arriving: fn(Str) -> List<Published> fails NoLookup | E,
+) -> List<Published>? fails E {
+  claim succeeds == (arriving(system) succeeds or arriving(system) fails NoLookup(_))
+
+  arriving(system) catch NoLookup(_) { return none }
 }

@@ -1,10 +1,19 @@
-// `plan` is proved for the lookups that this package passes it. This one stands for all that give
-// the same answer each time: it reads any catalogue, and may fail for any of its systems.
+// `plan` is proved for the lookups that this package passes it. These stand for all that give the
+// same answer each time: they read any catalogue, needn't agree, and may fail for any system.
 
-import ./datum_chain { Chain, Hop, NoChain, Point, Transformation }
-import ./rules { connects, is_no_worse, is_route, is_tie, suits, summed_error, wins_tie }
+import ./datum_chain { Chain, Hop, NoChain, NoLookup, Point, Published, Transformation }
+import ./rules {
+  connects, is_no_worse, is_route, is_tie, suits, summed_error, undoes_one_of, wins_tie,
+}
 
-pub data Catalogue { leaving: Map<Text, List<Transformation>>, unreadable: Set<Text> }
+// `arriving` is none if there's no second lookup.
+pub data Catalogue {
+  leaving: Map<Text, List<Transformation>>,
+  unreadable: Set<Text>,
+  arriving: Map<Text, List<Published>>?,
+  unreadable_arrivals: Set<Text>,
+}
+
 pub data Unreadable { system: Text }
 
 fn Catalogue.look_up(self, system: Str) -> List<Transformation> fails Unreadable {
@@ -12,12 +21,20 @@ fn Catalogue.look_up(self, system: Str) -> List<Transformation> fails Unreadable
   @leaving.get(system) else []
 }
 
+fn Catalogue.look_up_arrivals(self, system: Str) -> List<Published> fails NoLookup | Unreadable {
+  arriving = @arriving else fail NoLookup {}
+  if @unreadable_arrivals.has(system) { fail Unreadable { system } }
+  arriving.get(system) else []
+}
+
 // The first four claims are about what would hurt a surveyor, and use none of the words in
 // rules.stet.
 pub fn plan_in(catalogue: Catalogue, source: Str, target: Str, point: Point) -> Chain
     fails NoChain | Unreadable {
   // No failure is made up.
-  claim if fails Unreadable(problem) { catalogue.unreadable.has(problem.system) }
+  claim if fails Unreadable(problem) {
+    catalogue.unreadable.has(problem.system) or catalogue.unreadable_arrivals.has(problem.system)
+  }
 
   // A point is never left as it is when it needed moving.
   claim if succeeds { result.hops.is_empty() == (source == target) }
@@ -41,14 +58,34 @@ pub fn plan_in(catalogue: Catalogue, source: Str, target: Str, point: Point) -> 
         }
     }
   } by {
-    prove is_route(other, source, target, point, system => catalogue.look_up(system))
+    prove is_route(
+      other,
+      source,
+      target,
+      point,
+      system => catalogue.look_up(system),
+      system => catalogue.look_up_arrivals(system),
+    )
   }
 
-  datum_chain.plan(source, target, point, system => catalogue.look_up(system))
+  datum_chain.plan(
+    source,
+    target,
+    point,
+    system => catalogue.look_up(system),
+    system => catalogue.look_up_arrivals(system),
+  )
 }
 
-// The lookup gives this hop when it's asked.
+// The lookup for its direction gives this hop when it's asked.
 pub spec fn Catalogue.offers(self, hop: Hop) -> Bool {
+  if hop.is_backward {
+    return not @unreadable_arrivals.has(hop.from)
+      and @arriving is some(arriving)
+      and arriving.get(hop.from) is some(published)
+      and undoes_one_of(hop, published)
+  }
+
   not @unreadable.has(hop.from)
     and @leaving.get(hop.from) is some(listed)
     and listed.has(hop.transformation)

@@ -1,14 +1,34 @@
 // The words that the planner's claims are written in. None of this is compiled.
 
 import ./area { Point }
-import ./chain { Hop, Transformation }
+import ./chain { Hop, NoLookup, Published, Transformation }
 
-// The lookup lists the hop under the system that it leaves.
+// The lookup for the hop's direction lists it under the system where it starts.
 pub spec fn is_listed<E>(
   hop: Hop,
   leaving: readonly fn(Str) -> List<Transformation> fails E,
+  arriving: readonly fn(Str) -> List<Published> fails NoLookup | E,
 ) -> Bool {
-  leaving(hop.from) returns listed and listed.has(hop.transformation)
+  if hop.is_backward {
+    arriving(hop.from) returns listed and undoes_one_of(hop, listed)
+  } else {
+    leaving(hop.from) returns listed and listed.has(hop.transformation)
+  }
+}
+
+// One of these goes the other way, and gives the hop's accuracy as its backward one.
+pub spec fn undoes_one_of(hop: Hop, listed: [Published]) -> Bool {
+  travelled = hop.transformation
+  forward_mm = travelled.backward_accuracy_mm else return false
+  transformation = Transformation {
+    code: travelled.code,
+    to: hop.from,
+    accuracy_mm: forward_mm,
+    area: travelled.area,
+    backward_accuracy_mm: travelled.accuracy_mm,
+  }
+
+  listed.has(Published { from: travelled.to, transformation })
 }
 
 pub spec fn suits(hop: Hop, point: Point) -> Bool { hop.transformation.area.includes(point) }
@@ -31,6 +51,8 @@ pub spec fn never_revisits(hops: [Hop], source: Str) -> Bool {
 
 pub spec fn summed_error(hops: [Hop]) -> Int { hops.sum(hop => hop.transformation.accuracy_mm) }
 
+pub spec fn backward_count(hops: [Hop]) -> Int { hops.count(hop => hop.is_backward) }
+
 // The hops could take the point from the source to the target. Such a route may revisit a system,
 // so what's claimed of all routes is true of all valid chains.
 pub spec fn is_route<E>(
@@ -39,18 +61,22 @@ pub spec fn is_route<E>(
   target: Str,
   point: Point,
   leaving: readonly fn(Str) -> List<Transformation> fails E,
+  arriving: readonly fn(Str) -> List<Published> fails NoLookup | E,
 ) -> Bool {
   connects(hops, source, target)
-    and every hop in hops { suits(hop, point) and is_listed(hop, leaving) }
+    and every hop in hops { suits(hop, point) and is_listed(hop, leaving, arriving) }
 }
 
 pub spec fn is_no_worse(hops: [Hop], other: [Hop]) -> Bool {
-  summed_error(hops) < summed_error(other)
-    or (summed_error(hops) == summed_error(other) and hops.size <= other.size)
+  if summed_error(hops) != summed_error(other) { return summed_error(hops) < summed_error(other) }
+  if hops.size != other.size { return hops.size < other.size }
+  backward_count(hops) <= backward_count(other)
 }
 
 pub spec fn is_tie(hops: [Hop], other: [Hop]) -> Bool {
-  summed_error(hops) == summed_error(other) and hops.size == other.size
+  summed_error(hops) == summed_error(other)
+    and hops.size == other.size
+    and backward_count(hops) == backward_count(other)
 }
 
 // The last place where the two differ decides. Hops that are the same throughout count as a win.

@@ -2,9 +2,10 @@
 // order of their best chains from the source, so a settled system's chain never changes.
 
 import ./area { Point }
-import ./chain { Chain, Hop, Rejection, Transformation }
+import ./chain { Chain, Hop, Published, Rejection, Transformation }
 import ./rules {
-  connects, is_no_worse, is_tie, never_revisits, ranks_before, suits, summed_error, wins_tie,
+  backward_count, connects, is_no_worse, is_tie, never_revisits, ranks_before, suits, summed_error,
+  undoes_one_of, wins_tie,
 }
 
 part proofs/search
@@ -14,9 +15,10 @@ must only panic explicitly
 // In a tie, a one-way hop comes after any that has an accuracy in its unused direction.
 const one_way_rank: i128 = i128(Int.max_value()) + 1
 
-// What chains are ranked by: the summed error first, and then the number of hops.
-type Cost { error_mm: i128, hops: Size }
+// What chains are ranked by: the summed error, then the number of hops, and then of backward hops.
+type Cost { error_mm: i128, hops: Size, backward_hops: Size }
   claim 0 <= @error_mm <= @hops * Int.max_value()
+  claim @backward_hops <= @hops
 
 // The end of a chain from the source. The rest of it is the best chain to `hop.from`.
 type Arrival { hop: Hop, cost: Cost }
@@ -26,12 +28,12 @@ pub type Search {
   pub readonly point: Point,
   // The system that was settled last, and the cost of its chain.
   pub readonly current: Text,
-  current_cost: Cost = Cost { error_mm: 0, hops: 0 },
+  current_cost: Cost = Cost { error_mm: 0, hops: 0, backward_hops: 0 },
   // How each settled system is best reached, apart from the source.
   settled: Map<Text, Arrival> = Map(),
   frontier: Heap<Arrival> = Heap(),
   pub readonly rejected: List<Rejection> = [],
-  // Every hop that `expand` has been given.
+  // Every hop that has been considered.
   pub readonly seen: ProofOnly<List<Hop>> = proof_only([]),
 }
 
@@ -54,7 +56,10 @@ pub fn Search.expand(edit self, take transformations: List<Transformation>) {
   }
 
   claim every hop in @seen {
-    (old @seen).has(hop) or (hop.from == @current and (old transformations).has(hop.transformation))
+    (old @seen).has(hop)
+      or (hop.from == @current
+        and not hop.is_backward
+        and (old transformations).has(hop.transformation))
   }
 
   for at, transformation in take transformations {
@@ -66,17 +71,47 @@ pub fn Search.expand(edit self, take transformations: List<Transformation>) {
 
     invariant every hop in @seen {
       (old @seen).has(hop)
-        or (hop.from == @current and (old transformations).has(hop.transformation))
+        or (hop.from == @current
+          and not hop.is_backward
+          and (old transformations).has(hop.transformation))
     }
 
-    hop = Hop { from: @current, transformation }
-    @seen = proof_only(@seen + [hop])
-    if hop.transformation.area.direction_to(@point) is some(direction) {
-      @rejected.push(Rejection { hop, direction })
-    } else if not @is_settled(hop.transformation.to) {
-      cost = @current_cost.after(hop.transformation)
-      @frontier.push(Arrival { hop, cost }, comes_before)
-    }
+    @consider(Hop { from: @current, transformation })
+  }
+}
+
+// Takes in the transformations that arrive at the current system, to run them backward.
+pub fn Search.expand_backward(edit self, listed: [Published]) {
+  proved require @is_sound() and @is_in_order() and @has_noted_rejections() and @has_broken_ties()
+  claim @is_sound() and @is_in_order() and @has_noted_rejections() and @has_broken_ties()
+  claim never panics
+  claim terminates
+  claim every hop: Hop {
+    @seen.has(hop)
+      == ((old @seen).has(hop)
+        or (hop.from == @current and hop.is_backward and undoes_one_of(hop, listed)))
+  }
+
+  for published in listed {
+    // The lookup has listed this under the wrong system, so it gives no hop from here.
+    if published.transformation.to != @current { continue }
+    if published.reversed() is some(hop) { @consider(hop) }
+  }
+}
+
+// Rejects a hop from the current system, or adds it to the frontier.
+fn Search.consider(edit self, take hop: Hop) {
+  proved require @is_sound() and @is_in_order() and @has_noted_rejections() and @has_broken_ties()
+  proved require hop.from == @current
+  claim @is_sound() and @is_in_order() and @has_noted_rejections() and @has_broken_ties()
+  claim @seen == old @seen + [old hop]
+
+  @seen = proof_only(@seen + [hop])
+  if hop.transformation.area.direction_to(@point) is some(direction) {
+    @rejected.push(Rejection { hop, direction })
+  } else if not @is_settled(hop.transformation.to) {
+    cost = @current_cost.after(hop)
+    @frontier.push(Arrival { hop, cost }, comes_before)
   }
 }
 
@@ -143,6 +178,7 @@ pub fn Search.chain(self) -> Chain {
     invariant every i in 1..hops.size { hops[i].transformation.to == hops[i - 1].from }
     invariant @cost_of(system).hops + hops.size == @current_cost.hops
     invariant @cost_of(system).error_mm + summed_error(hops) == @current_cost.error_mm
+    invariant @cost_of(system).backward_hops + backward_count(hops) == @current_cost.backward_hops
     invariant every i in 0..hops.size {
       hops[i].transformation.to != @source
         and @cost_of(hops[i].transformation.to).hops == @current_cost.hops - i
@@ -157,13 +193,14 @@ pub fn Search.chain(self) -> Chain {
 
 fn Search.is_settled(self, system: Str) -> Bool { system == @source or @settled.has(system) }
 
-fn Cost.after(self, transformation: Transformation) -> Cost {
+fn Cost.after(self, hop: Hop) -> Cost {
   hops = Size.of(@hops + 1) else panic("a chain has fewer hops than memory can hold")
-  Cost { error_mm: @error_mm + transformation.accuracy_mm, hops }
+  backward_hops = @backward_hops + if hop.is_backward { 1 } else { 0 }
+  Cost { error_mm: @error_mm + hop.transformation.accuracy_mm, hops, backward_hops }
 }
 
 fn Cost.is_less(self, other: Cost) -> Bool {
-  @error_mm < other.error_mm or (@error_mm == other.error_mm and @hops < other.hops)
+  (@error_mm, @hops, @backward_hops) < (other.error_mm, other.hops, other.backward_hops)
 }
 
 fn comes_before(a: Arrival, b: Arrival) -> Bool {
@@ -171,8 +208,8 @@ fn comes_before(a: Arrival, b: Arrival) -> Bool {
   tie_key(a.hop) < tie_key(b.hop)
 }
 
-// This has every part of a hop but its accuracy, which the cost and `from` imply. So different hops
-// never rank as equal, and a catalogue's order has no say in the answer.
+// This has every part of a hop but its accuracy and direction, which the cost and `from` imply. So
+// different hops never rank as equal, and a catalogue's order has no say in the answer.
 fn tie_key(hop: Hop) -> (Str, Str, Str, Int, Int, Int, Int, i128) {
   Transformation { code, to, area, backward_accuracy_mm, .. } = hop.transformation
   unused_mm = if backward_accuracy_mm is some(mm) { i128(mm) } else { one_way_rank }

@@ -5,7 +5,7 @@ part of search
 // The cost of a settled system's chain. For any other system it's the current cost, which none of
 // that system's chains can be below.
 spec fn Search.cost_of(self, system: Str) -> Cost {
-  if system == @source { return Cost { error_mm: 0, hops: 0 } }
+  if system == @source { return Cost { error_mm: 0, hops: 0, backward_hops: 0 } }
   if @settled.get(system) is some(arrival) { arrival.cost } else { @current_cost }
 }
 
@@ -35,16 +35,25 @@ pub spec fn Search.has_settled(self, system: Str) -> Bool {
 
 pub spec fn Search.is_exhausted(self) -> Bool { @frontier.items().size == 0 }
 
-spec fn Cost.is_at_most(self, error_mm: Int, hops: Int) -> Bool {
-  @error_mm < error_mm or (@error_mm == error_mm and @hops <= hops)
+spec fn Cost.is_at_most(self, error_mm: Int, hops: Int, backward_hops: Int) -> Bool {
+  if @error_mm != error_mm { return @error_mm < error_mm }
+  if @hops != hops { return @hops < hops }
+  @backward_hops <= backward_hops
+}
+
+spec fn backward_step(hop: Hop) -> Int {
+  if hop.is_backward { 1 } else { 0 }
 }
 
 // The hop is waiting in the frontier, or is no shortcut to a settled system.
 spec fn Search.accounts_for(self, hop: Hop) -> Bool {
   start = @cost_of(hop.from)
   if @has_settled(hop.transformation.to) {
-    @cost_of(hop.transformation.to)
-      .is_at_most(start.error_mm + hop.transformation.accuracy_mm, start.hops + 1)
+    @cost_of(hop.transformation.to).is_at_most(
+      start.error_mm + hop.transformation.accuracy_mm,
+      start.hops + 1,
+      start.backward_hops + backward_step(hop),
+    )
   } else {
     any arrival in @frontier.items() { arrival.hop == hop }
   }
@@ -73,6 +82,7 @@ pub spec fn Search.has_broken_ties(self) -> Bool {
 spec fn Search.has_cost(self, hop: Hop, cost: Cost) -> Bool {
   cost.error_mm == @cost_of(hop.from).error_mm + hop.transformation.accuracy_mm
     and cost.hops == @cost_of(hop.from).hops + 1
+    and cost.backward_hops == @cost_of(hop.from).backward_hops + backward_step(hop)
 }
 
 spec fn Search.has_chosen(self, hop: Hop) -> Bool {
@@ -100,7 +110,7 @@ pub spec fn Search.has_considered(self, hops: [Hop]) -> Bool {
 
 proof fn Search.no_route_is_cheaper(self, hops: [Hop], end: Str) {
   require @is_sound(), @is_in_order(), connects(hops, @source, end), @has_considered(hops)
-  claim @cost_of(end).is_at_most(summed_error(hops), hops.size)
+  claim @cost_of(end).is_at_most(summed_error(hops), hops.size, backward_count(hops))
 
   if hops.last() is some(last) { @no_route_is_cheaper(hops[..hops.size - 1], last.from) }
 }
@@ -110,6 +120,7 @@ proof fn Search.chosen_hops_win(self, hops: [Hop], other: [Hop], end: Str) {
   require connects(hops, @source, end), every hop in hops { @has_chosen(hop) }
   require connects(other, @source, end), @has_considered(other)
   require summed_error(other) == @cost_of(end).error_mm, other.size == @cost_of(end).hops
+  require backward_count(other) == @cost_of(end).backward_hops
   claim wins_tie(hops, other)
 
   if hops.last() is some(last) and other.last() is some(rival) {

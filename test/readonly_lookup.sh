@@ -10,9 +10,10 @@ folder=$(mktemp -d tmp/readonly_lookup_XXXXXX)
 trap 'rm -rf "$folder"' EXIT
 
 # Checks a program whose lookup starts with the statement $1, and leaves the verdict in $report.
+# It's the second lookup if $earlier_lookup is set.
 check_lookup() {
   cat > "$folder/caller.stet" <<END
-import datum_chain { Point, Transformation }
+import datum_chain { Point, $entry }
 import io
 
 port Registry {
@@ -28,11 +29,11 @@ MemoryRegistry is Registry {
 }
 
 fn main() {
-  var catalogue = Map<Text, List<Transformation>>()
+  var catalogue = Map<Text, List<$entry>>()
   catalogue["A"] = []
   io.make_folders("catalogue")
   with Registry = MemoryRegistry { systems: Set() } {
-    _ = datum_chain.plan("A", "B", Point { latitude: 0, longitude: 0 }, system => {
+    _ = datum_chain.plan("A", "B", Point { latitude: 0, longitude: 0 }, $earlier_lookup system => {
       $1
       catalogue.get(system) else []
     })
@@ -60,12 +61,20 @@ expect_refused() {
   esac
 }
 
-expect_accepted '_ = catalogue.has(system)'
-expect_refused '_ = catalogue.swap_remove(system)' capture-edited
+check_lookups() {
+  expect_accepted '_ = catalogue.has(system)'
+  expect_refused '_ = catalogue.swap_remove(system)' capture-edited
 
-expect_accepted '_ = io.read("catalogue/A")'
-expect_refused 'io.save("catalogue/A", "")' effect-not-allowed
-expect_refused 'io.remove("catalogue/A")' effect-not-allowed
+  expect_accepted '_ = io.read("catalogue/A")'
+  expect_refused 'io.save("catalogue/A", "")' effect-not-allowed
+  expect_refused 'io.remove("catalogue/A")' effect-not-allowed
 
-expect_accepted '_ = Registry.knows(system)'
-expect_refused 'Registry.forget(system)' effect-not-allowed
+  expect_accepted '_ = Registry.knows(system)'
+  expect_refused 'Registry.forget(system)' effect-not-allowed
+}
+
+earlier_lookup='' entry=Transformation
+check_lookups
+
+earlier_lookup='_ => [],' entry=Published
+check_lookups

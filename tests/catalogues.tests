@@ -1,6 +1,6 @@
 // Small catalogues for the tests, each a list of hops.
 
-import datum_chain { Area, Chain, Hop, Millimetres, Point, Transformation }
+import datum_chain { Area, Chain, Hop, Millimetres, NoChain, Point, Published, Transformation }
 
 pub const here = Point { latitude: 5, longitude: 5 }
 pub const nearby = Area { south: 0, north: 10, west: 0, east: 10 }
@@ -21,6 +21,32 @@ pub fn leaving(catalogue: [Hop], system: Str) -> List<Transformation> {
 
 pub fn plan_in(catalogue: [Hop], source: Str, target: Str, point: Point = here) -> Chain {
   datum_chain.plan(source, target, point, system => leaving(catalogue, system))
+}
+
+pub fn arriving(catalogue: [Hop], system: Str) -> List<Published> {
+  catalogue
+    .filter(entry => entry.transformation.to == system)
+    .map(entry => Published { from: entry.from, transformation: entry.transformation })
+}
+
+pub fn plan_both_ways(catalogue: [Hop], source: Str, target: Str, point: Point = here) -> Chain {
+  datum_chain.plan(
+    source,
+    target,
+    point,
+    system => leaving(catalogue, system),
+    system => arriving(catalogue, system),
+  )
+}
+
+pub fn failure_both_ways(
+  catalogue: [Hop],
+  source: Str,
+  target: Str,
+  point: Point = here,
+) -> NoChain {
+  _ = plan_both_ways(catalogue, source, target, point) catch e { return e }
+  panic("a chain was found")
 }
 
 pub fn codes(chain: Chain) -> Text { chain.hops.map(step => step.transformation.code).join(" ") }

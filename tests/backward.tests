@@ -1,0 +1,144 @@
+// Planning with a second lookup, so that hops may run backward.
+
+import datum_chain { Area, Chain, Hop, Millimetres, NoChain, Point, Transformation }
+import ./catalogues {
+  arriving, failure_both_ways, hop, leaving, plan_both_ways, plan_in, with_backward,
+}
+
+const britain = Area { south: 49_000_000, north: 61_000_000, west: -9_000_000, east: 2_000_000 }
+const europe = Area { south: 34_000_000, north: 72_000_000, west: -11_000_000, east: 32_000_000 }
+const london = Point { latitude: 51_500_000, longitude: -120_000 }
+const paris = Point { latitude: 48_850_000, longitude: 2_350_000 }
+
+const datums: List<Hop> = [
+  with_backward(hop("ostn15", "OSGB36", "ETRS89", 30, britain), 40),
+  with_backward(hop("helmert", "OSGB36", "WGS84", 2000, britain), 2000),
+  with_backward(hop("null", "ETRS89", "WGS84", 1000, europe), 1000),
+  hop("mean", "ED50", "WGS84", 10_000, europe),
+]
+
+const outside_britain = "the point is southeast of its area of use, 49°N to 61°N and 9°W to 2°E"
+
+fn shown(chain: Chain) -> Text { chain.hops.map(step => "{step}").join(", ") }
+
+test "a GPS fix gets to a British map by two backward hops" {
+  chain = plan_both_ways(datums, "WGS84", "OSGB36", london)
+  expect chain.accuracy_mm == 1040
+  expect shown(chain)
+    == "WGS84 -> ETRS89 by null reversed (1000 mm), ETRS89 -> OSGB36 by ostn15 reversed (40 mm)"
+}
+
+test "a backward hop has its published code, and its systems and accuracy as travelled" {
+  transformation = Transformation {
+    code: "ostn15",
+    to: "OSGB36",
+    accuracy_mm: 40,
+    area: britain,
+    backward_accuracy_mm: 30,
+  }
+
+  expect plan_both_ways(datums, "ETRS89", "OSGB36", london).hops
+    == [Hop { from: "ETRS89", transformation, is_backward: true }]
+}
+
+test "the published way is still forward" {
+  expect plan_both_ways(datums, "OSGB36", "WGS84", london)
+    == Chain { hops: [datums[0], datums[2]], accuracy_mm: 1030 }
+}
+
+test "without a second lookup, nothing runs backward" {
+  expect plan_in(datums, "WGS84", "OSGB36", london) fails NoChain(problem)
+    and "{problem}" == "no chain from WGS84 to OSGB36: the catalogue doesn't link them"
+}
+
+test "a chain may mix directions" {
+  chain = plan_both_ways(datums, "ED50", "OSGB36", london)
+  expect chain.accuracy_mm == 11_040
+  expect chain.hops.map(step => (step.transformation.code, step.is_backward))
+    == [("mean", false), ("null", true), ("ostn15", true)]
+}
+
+test "a backward hop is rejected for its area, like a forward one" {
+  expect "{failure_both_ways(datums, "ED50", "OSGB36", paris)}"
+    == "no chain from ED50 to OSGB36 for this point"
+      + "; rejected WGS84 -> OSGB36 by helmert reversed (2000 mm): {outside_britain}"
+      + "; rejected ETRS89 -> OSGB36 by ostn15 reversed (40 mm): {outside_britain}"
+}
+
+fn a_to_b(catalogue: [Hop]) -> Text { shown(plan_both_ways(catalogue, "A", "B", paris)) }
+
+fn b_to_a(backward_accuracy_mm: Millimetres) -> Hop {
+  with_backward(hop("a", "B", "A", 9, europe), backward_accuracy_mm)
+}
+
+test "fewer backward hops count before the code, and after the error and the hops" {
+  z = hop("z", "A", "B", 5, europe)
+  expect a_to_b([z, b_to_a(5)]) == "A -> B by z (5 mm)"
+  expect a_to_b([z, b_to_a(4)]) == "A -> B by a reversed (4 mm)"
+  expect a_to_b([hop("1", "A", "C", 2, europe), hop("2", "C", "B", 3, europe), b_to_a(5)])
+    == "A -> B by a reversed (5 mm)"
+}
+
+test "of a transformation's entries, the most accurate backward wins, in any order" {
+  one_way = hop("t", "A", "B", 5, europe)
+  var catalogue: List<Hop> = [one_way, with_backward(one_way, 7), with_backward(one_way, 6)]
+  catalogue.rotate_left(each(0..3))
+  if each(false, true) { catalogue.reverse() }
+  expect plan_both_ways(catalogue, "A", "B", paris).hops == [with_backward(one_way, 6)]
+}
+
+fn hub() -> List<Hop> {
+  List.filled_by(
+    1200,
+    i => with_backward(hop("t{i + 1}", "S{i + 1}", "WGS84", 1000, britain), 1000),
+  )
+}
+
+test "a hub's failure holds every rejection, and shows the one for the target first" {
+  problem = failure_both_ways(hub(), "WGS84", "S700", paris)
+  rejections = List.filled_by(1200, i => {
+    "WGS84 -> S{i + 1} by t{i + 1} reversed (1000 mm): {outside_britain}"
+  })
+
+  expect problem.rejected.map(rejection => "{rejection}") == rejections
+  expect "{problem}"
+    == "no chain from WGS84 to S700 for this point; rejected {rejections[699]}; rejected "
+      + rejections[..9].join("; rejected ")
+      + "; and 1190 more"
+}
+
+test "a chain goes into a hub and back out of it" {
+  chain = plan_both_ways(hub(), "S1", "S700", london)
+  expect chain.accuracy_mm == 2000
+  expect shown(chain) == "S1 -> WGS84 by t1 (1000 mm), WGS84 -> S700 by t700 reversed (1000 mm)"
+}
+
+data Down { system: Text }
+
+fn plan_with_hub_down(source: Str, target: Str) -> Chain {
+  datum_chain.plan(
+    source,
+    target,
+    london,
+    system => leaving(datums, system),
+    system => {
+      if system == "WGS84" { fail Down { system } }
+      arriving(datums, system)
+    },
+  )
+}
+
+test "the second lookup's failure reaches the caller, unless the chain is found first" {
+  expect plan_with_hub_down("ED50", "OSGB36") fails Down { system: "WGS84" }
+  expect plan_with_hub_down("ED50", "WGS84") == Chain { hops: [datums[3]], accuracy_mm: 10_000 }
+}
+
+test "an entry that's listed under a system where it doesn't arrive gives no hop" {
+  expect datum_chain.plan(
+    "ED50",
+    "OSGB36",
+    each(london, paris),
+    _ => [],
+    _ => arriving(datums, "WGS84"),
+  ) fails NoChain { rejected: [], .. }
+}
