@@ -1,6 +1,6 @@
-// How the planner uses the caller's lookup.
+// How the planner uses the caller's lookups.
 
-import datum_chain { Hop, NoChain, Transformation }
+import datum_chain { Hop, NoChain, Published, Transformation }
 import ./catalogues { codes, further_north, here, hop, leaving }
 
 // A catalogue that's kept outside the program.
@@ -47,6 +47,7 @@ test "with no chain, it asks once about each system that the point can get to" {
 
 test "it asks nothing if the source is the target" {
   _ = datum_chain.plan("A", "A", here, look_up)
+  _ = datum_chain.plan("A", "A", here, look_up, look_up_arrivals)
   expect Registry.list never called
 }
 
@@ -67,7 +68,31 @@ test "the order of a lookup's answer doesn't decide whether a failure is met" {
   expect datum_chain.plan("A", "Z", here, look_up) fails RegistryDown { system: "B" }
 }
 
-// This is an open question in NOTES.md. There is a chain from A to Z.
+// The second lookup asks the same registry, so that its calls show among the first one's.
+fn look_up_arrivals(system: Str) -> List<Published> {
+  _ = look_up("to-{system}")
+  []
+}
+
+test "each system is asked about once by each lookup, the first before the second" {
+  expect codes(datum_chain.plan("A", "Z", here, look_up, look_up_arrivals)) == "ab bc cz"
+  expect systems_asked_about() == "A to-A B to-B C to-C"
+}
+
+data Forbidden { system: Text }
+
+test "the two lookups can fail in different ways" {
+  expect datum_chain.plan("A", "Z", here, look_up, system => fail Forbidden {
+    system,
+  }) fails Forbidden { system: "A" }
+
+  Registry.list.answer_next(:down)
+  expect datum_chain.plan("A", "Z", here, look_up, system => fail Forbidden {
+    system,
+  }) fails RegistryDown { system: "A" }
+}
+
+// There is a chain from A to Z.
 test "a NoChain from a lookup that plans for itself is passed on, like any other failure" {
   expect datum_chain.plan("A", "Z", here, system => {
     _ = datum_chain.plan(system, "E", here, look_up)

@@ -1,8 +1,8 @@
 // Compares the planner with a search of every chain, which uses none of the package's code.
 
-import datum_chain { Area, Chain, Hop, Millimetres, NoChain, Point }
+import datum_chain { Area, Chain, Hop, Millimetres, NoChain, Point, Transformation }
 import random
-import ./catalogues { hop, leaving, with_backward }
+import ./catalogues { arriving, hop, leaving, with_backward }
 
 // The world is a coarse grid, so that points often fall on edges, poles and the antimeridian.
 const grid = 45_000_000
@@ -22,6 +22,21 @@ fn covers(area: Area, point: Point) -> Bool {
     if meridian == area.east { return false }
     meridian = if meridian == 4 * grid { -4 * grid } else { meridian + grid }
   }
+}
+
+// The hops that undo those entries that give a backward accuracy.
+fn backward_hops(entries: [Hop]) -> List<Hop> {
+  entries.filter_map(entry => {
+    published = entry.transformation
+    back = hop(
+      published.code,
+      published.to,
+      entry.from,
+      try published.backward_accuracy_mm,
+      published.area,
+    )
+    Hop { ..with_backward(back, published.accuracy_mm), is_backward: true }
+  })
 }
 
 fn end_of(source: Str, hops: [Hop]) -> Text { hops.last()?.transformation.to else source }
@@ -48,7 +63,7 @@ fn valid_chains(catalogue: [Hop], source: Str, point: Point) -> List<List<Hop>> 
 fn error_of(hops: [Hop]) -> Int { hops.sum(step => Int(step.transformation.accuracy_mm)) }
 
 // What NOTES.md ranks chains by.
-fn rank(hops: [Hop]) -> (Int, Int, List<(List<Text>, List<Int>)>, List<(Bool, Int)>) {
+fn rank(hops: [Hop]) -> (Int, Int, Int, List<(List<Text>, List<Int>)>, List<(Bool, Int)>) {
   ties = hops.reversed().map(step => {
     area = step.transformation.area
     names: List<Text> = [step.transformation.code, step.from, step.transformation.to]
@@ -60,7 +75,7 @@ fn rank(hops: [Hop]) -> (Int, Int, List<(List<Text>, List<Int>)>, List<(Bool, In
     if step.transformation.backward_accuracy_mm is some(mm) { (false, Int(mm)) } else { (true, 0) }
   })
 
-  (error_of(hops), hops.size, ties, unused)
+  (error_of(hops), hops.size, hops.count(step => step.is_backward), ties, unused)
 }
 
 // The best chain to each system that the point can get to, best first.
@@ -73,27 +88,38 @@ fn best_chains(catalogue: [Hop], source: Str, point: Point) -> List<List<Hop>> {
   best
 }
 
-// The lookup fails for the systems in `unreadable`, which shows which ones it's asked about first.
+type Lookup = first | second
+
+data Unreadable { lookup: Lookup, system: Text }
+
+// The first lookup reads `catalogue`, and any second one reads `second_catalogue`. They fail as
+// `unreadable` says, which shows what's asked first.
 data Request {
   catalogue: List<Hop>,
+  second_catalogue: List<Hop>?,
   source: Text,
   target: Text,
   point: Point,
-  unreadable: List<Text>,
+  unreadable: List<Unreadable>,
 }
 
-data Unreadable { system: Text }
+fn Request.fail_if_unreadable(self, lookup: Lookup, system: Str) {
+  problem = Unreadable { lookup, system }
+  if @unreadable.has(problem) { fail problem }
+}
 
-type Outcome = found(Chain) | no_chain(List<Hop>) | unreadable(Text)
+type Outcome = found(Chain) | no_chain(List<Hop>) | unreadable(Unreadable)
 
 fn expected_outcome(request: Request) -> Outcome {
-  Request { catalogue, source, target, point, unreadable } = request
+  Request { catalogue, second_catalogue, source, target, point, .. } = request
+  all_hops = catalogue + backward_hops(second_catalogue else [])
   var rejected = List<Hop>()
-  for hops in best_chains(catalogue, source, point) {
+  for hops in best_chains(all_hops, source, point) {
     system = end_of(source, hops)
     if system == target { return :found(Chain { hops, accuracy_mm: error_of(hops) }) }
-    if unreadable.has(system) { return :unreadable(system) }
-    rejected += catalogue.filter(entry => {
+    request.fail_if_unreadable(:first, system)
+    if second_catalogue is not none { request.fail_if_unreadable(:second, system) }
+    rejected += all_hops.filter(entry => {
       entry.from == system and not covers(entry.transformation.area, point)
     })
   }
@@ -101,27 +127,40 @@ fn expected_outcome(request: Request) -> Outcome {
   :no_chain(rejected)
 }
 
+fn Request.leaving(self, system: Str) -> List<Transformation> {
+  @fail_if_unreadable(:first, system)
+  leaving(@catalogue, system)
+}
+
+fn Request.plan(self) -> Chain {
+  second_catalogue = @second_catalogue
+    else return datum_chain.plan(@source, @target, @point, system => @leaving(system))
+
+  datum_chain.plan(
+    @source,
+    @target,
+    @point,
+    system => @leaving(system),
+    system => {
+      @fail_if_unreadable(:second, system)
+      arriving(second_catalogue, system)
+    },
+  )
+}
+
 fn actual_outcome(request: Request) -> Outcome {
-  Request { catalogue, source, target, point, unreadable } = request
-  chain = datum_chain.plan(source, target, point, system => {
-    if unreadable.has(system) { fail Unreadable { system } }
-    leaving(catalogue, system)
-  }) catch e {
-    match e {
-      Unreadable(problem) => return :unreadable(problem.system)
-      NoChain(problem) => {
-        expect problem.source == source and problem.target == target
-        return :no_chain(problem.rejected.map(rejection => rejection.hop))
-      }
-    }
+  chain = request.plan() catch NoChain(problem) {
+    expect problem.source == request.source and problem.target == request.target
+    return :no_chain(problem.rejected.map(rejection => rejection.hop))
   }
 
   :found(chain)
 }
 
 fn agreed_outcome(request: Request) -> Outcome {
-  outcome = actual_outcome(request)
-  expect outcome == expected_outcome(request)
+  outcome = actual_outcome(request) catch problem { Outcome.unreadable(problem) }
+  expected = expected_outcome(request) catch problem { Outcome.unreadable(problem) }
+  expect outcome == expected
   outcome
 }
 
@@ -153,9 +192,9 @@ fn random_backward_accuracy(edit rng: random.Rng) -> Millimetres? {
 
 // Accuracies are small, so that ties are common. Some transformations have a second area of use or
 // backward accuracy, and some entries are listed twice.
-fn random_catalogue(edit rng: random.Rng) -> List<Hop> {
+fn random_catalogue(edit rng: random.Rng, size_limit: Int) -> List<Hop> {
   var catalogue = List<Hop>()
-  for _ in 0..rng.below(24) {
+  for _ in 0..rng.below(size_limit) {
     code = codes[rng.below(codes.size)]
     from = random_system(edit rng)
     to = random_system(edit rng)
@@ -175,12 +214,13 @@ fn random_catalogue(edit rng: random.Rng) -> List<Hop> {
 test "it agrees with a search of every chain, on 2,000 catalogues" {
   var rng = random.new(1), without_chain = 0, with_long_chain = 0, with_failure = 0
   for _ in 0..2_000 {
-    catalogue = random_catalogue(edit rng)
+    catalogue = random_catalogue(edit rng, 24)
     point = random_point(edit rng)
     source = random_system(edit rng)
-    unreadable: List<Text> = [random_system(edit rng), random_system(edit rng)]
+    unreadable =
+      List.filled_by(2, _ => Unreadable { lookup: :first, system: random_system(edit rng) })
     for target in systems {
-      request = Request { catalogue, source, target, point, unreadable: [] }
+      request = Request { catalogue, second_catalogue: none, source, target, point, unreadable: [] }
       match agreed_outcome(request) {
         :found(chain) => if chain.hops.size >= 3 { with_long_chain += 1 }
         else => without_chain += 1
@@ -192,4 +232,28 @@ test "it agrees with a search of every chain, on 2,000 catalogues" {
 
   // Agreement would show little if the catalogues were all of one kind.
   expect without_chain > 1_000 and with_long_chain > 200 and with_failure > 1_000
+}
+
+test "it agrees on 2,000 more with a second lookup, which sometimes reads another catalogue" {
+  var rng = random.new(2), without_chain = 0, with_mixed_chain = 0, with_failure = 0
+  for _ in 0..2_000 {
+    catalogue = random_catalogue(edit rng, 16)
+    second_catalogue = if rng.below(4) == 0 { random_catalogue(edit rng, 16) } else { catalogue }
+    point = random_point(edit rng)
+    source = random_system(edit rng)
+    unreadable = Lookup.all.map(lookup => Unreadable { lookup, system: random_system(edit rng) })
+    for target in systems {
+      request = Request { catalogue, second_catalogue, source, target, point, unreadable: [] }
+      match agreed_outcome(request) {
+        :found(chain) => if 0 < chain.hops.count(step => step.is_backward) < chain.hops.size {
+          with_mixed_chain += 1
+        }
+        else => without_chain += 1
+      }
+
+      if agreed_outcome(Request { ..request, unreadable }) is :unreadable(_) { with_failure += 1 }
+    }
+  }
+
+  expect without_chain > 1_000 and with_mixed_chain > 200 and with_failure > 1_000
 }
