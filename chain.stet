@@ -34,9 +34,21 @@ pub data Chain { hops: List<Hop>, accuracy_mm: i128 }
 // A hop that couldn't be used, because the point lies in that direction from its area of use.
 pub data Rejection { hop: Hop, direction: Direction }
 
+// A transformation that would have taken the point to `published.from`, if it could be run
+// backward.
+pub data OneWay { published: Published }
+
 // `rejected` has every hop whose area excludes the point, among those that leave the source or a
 // system that the point can be moved to. If it's empty, no choice of point would have helped.
-pub data NoChain { source: Text, target: Text, rejected: List<Rejection> }
+//
+// `one_way` has every one-way transformation whose area includes the point, and that arrives at
+// such a system from one that the point can't get to. It's empty if there's no second lookup.
+pub data NoChain {
+  source: Text,
+  target: Text,
+  rejected: List<Rejection>,
+  one_way: List<OneWay> = [],
+}
 
 // Returns the hop that runs it backward, or none if it's one-way.
 pub fn Published.reversed(self) -> Hop? {
@@ -65,6 +77,13 @@ pub Rejection is Shown {
   }
 }
 
+pub OneWay is Shown {
+  fn text(self) -> Text {
+    Published { from, transformation } = @published
+    "{transformation.to} -> {from} by {transformation.code} reversed: it can't be run backward"
+  }
+}
+
 // A hub can reject a thousand hops, and nobody would read them all in a message.
 const max_shown = 10
 
@@ -72,10 +91,10 @@ const max_shown = 10
 pub NoChain is Shown {
   fn text(self) -> Text {
     headline = "no chain from {@source} to {@target}"
-    if @rejected.is_empty() { return "{headline}: the catalogue doesn't link them" }
+    count = @rejected.size + @one_way.size
+    if count == 0 { return "{headline}: the catalogue doesn't link them" }
 
-    opening = "{headline} for this point"
-    count = @rejected.size
+    opening = if @rejected.is_empty() { headline } else { "{headline} for this point" }
     if count <= max_shown { return opening + @reasons(_ => true).join("") }
 
     reasons = @reasons(end => end == @target) + @reasons(end => end != @target)
@@ -85,7 +104,14 @@ pub NoChain is Shown {
 
 // The message's part for each reported hop that would end at a wanted system.
 fn NoChain.reasons(self, is_wanted: fn(Str) -> Bool) -> List<Text> {
-  @rejected.filter_map(rejection => {
-    if is_wanted(rejection.hop.transformation.to) { "; rejected {rejection}" } else { none }
-  })
+  var reasons = List<Text>()
+  for rejection in @rejected {
+    if is_wanted(rejection.hop.transformation.to) { reasons.push("; rejected {rejection}") }
+  }
+
+  for one_way in @one_way {
+    if is_wanted(one_way.published.from) { reasons.push("; rejected {one_way}") }
+  }
+
+  reasons
 }

@@ -23,6 +23,7 @@ pub type Published = chain.Published
 pub type Hop = chain.Hop
 pub type Chain = chain.Chain
 pub type Rejection = chain.Rejection
+pub type OneWay = chain.OneWay
 pub type NoChain = chain.NoChain
 pub type NoLookup = chain.NoLookup
 
@@ -162,7 +163,8 @@ pub fn plan<E>(
         )
       }
 
-      fail NoChain { source, target, rejected: search.rejected }
+      one_way = search.one_way_from_unreached()
+      fail NoChain { source, target, rejected: search.rejected, one_way }
     }
   }
 

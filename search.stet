@@ -2,7 +2,7 @@
 // order of their best chains from the source, so a settled system's chain never changes.
 
 import ./area { Point }
-import ./chain { Chain, Hop, Published, Rejection, Transformation }
+import ./chain { Chain, Hop, OneWay, Published, Rejection, Transformation }
 import ./rules {
   backward_count, connects, is_no_worse, is_tie, never_revisits, ranks_before, suits, summed_error,
   undoes_one_of, wins_tie,
@@ -33,6 +33,8 @@ pub type Search {
   settled: Map<Text, Arrival> = Map(),
   frontier: Heap<Arrival> = Heap(),
   pub readonly rejected: List<Rejection> = [],
+  // The one-way transformations that suit the point, and arrive at a settled system.
+  pub readonly one_way: List<OneWay> = [],
   // Every hop that has been considered.
   pub readonly seen: ProofOnly<List<Hop>> = proof_only([]),
 }
@@ -95,7 +97,11 @@ pub fn Search.expand_backward(edit self, listed: [Published]) {
   for published in listed {
     // The lookup has listed this under the wrong system, so it gives no hop from here.
     if published.transformation.to != @current { continue }
-    if published.reversed() is some(hop) { @consider(hop) }
+    if published.reversed() is some(hop) {
+      @consider(hop)
+    } else if published.transformation.area.direction_to(@point) is none {
+      @one_way.push(OneWay { published })
+    }
   }
 }
 
@@ -189,6 +195,12 @@ pub fn Search.chain(self) -> Chain {
   }
 
   Chain { hops: hops.reversed(), accuracy_mm: @current_cost.error_mm }
+}
+
+// Returns the one-way transformations from systems that weren't reached. Until the search is
+// exhausted, any of those might be reached some other way.
+pub fn Search.one_way_from_unreached(self) -> List<OneWay> {
+  @one_way.filter(one_way => not @is_settled(one_way.published.from))
 }
 
 fn Search.is_settled(self, system: Str) -> Bool { system == @source or @settled.has(system) }

@@ -1,8 +1,10 @@
 // Planning with a second lookup, so that hops may run backward.
 
-import datum_chain { Area, Chain, Hop, Millimetres, NoChain, Point, Transformation }
+import datum_chain {
+  Area, Chain, Hop, Millimetres, NoChain, OneWay, Point, Published, Transformation,
+}
 import ./catalogues {
-  arriving, failure_both_ways, hop, leaving, plan_both_ways, plan_in, with_backward,
+  arriving, failure_both_ways, further_north, hop, leaving, plan_both_ways, plan_in, with_backward,
 }
 
 const britain = Area { south: 49_000_000, north: 61_000_000, west: -9_000_000, east: 2_000_000 }
@@ -63,6 +65,67 @@ test "a backward hop is rejected for its area, like a forward one" {
     == "no chain from ED50 to OSGB36 for this point"
       + "; rejected WGS84 -> OSGB36 by helmert reversed (2000 mm): {outside_britain}"
       + "; rejected ETRS89 -> OSGB36 by ostn15 reversed (40 mm): {outside_britain}"
+}
+
+const mean_is_one_way = "; rejected WGS84 -> ED50 by mean reversed: it can't be run backward"
+
+test "a one-way transformation is reported, and the point isn't blamed for it" {
+  problem = failure_both_ways(datums, "OSGB36", "ED50", london)
+  expect "{problem}" == "no chain from OSGB36 to ED50{mean_is_one_way}"
+
+  mean = OneWay { published: Published { from: "ED50", transformation: datums[3].transformation } }
+  expect problem == NoChain { source: "OSGB36", target: "ED50", rejected: [], one_way: [mean] }
+}
+
+test "one-way transformations come after the hops that an area rejected" {
+  expect "{failure_both_ways(datums, "WGS84", "ED50", paris)}"
+    == "no chain from WGS84 to ED50 for this point"
+      + "; rejected WGS84 -> OSGB36 by helmert reversed (2000 mm): {outside_britain}"
+      + "; rejected ETRS89 -> OSGB36 by ostn15 reversed (40 mm): {outside_britain}"
+      + mean_is_one_way
+}
+
+test "a one-way transformation is only reported if that alone keeps the point from a system" {
+  catalogue = [
+    hop("ab", "A", "B", 1),
+    hop("to-b", "Z", "B", 1),
+    hop("from-a-system-that's-reached-later", "B", "A", 1),
+    hop("for-elsewhere", "Z", "A", 1, further_north),
+    hop("out-of-reach", "Z", "Y", 1),
+    hop("to-a", "Y", "A", 1),
+  ]
+
+  problem = failure_both_ways(catalogue, "A", "Z")
+  expect problem.rejected.is_empty()
+  expect problem.one_way.map(one_way => one_way.published.transformation.code) == ["to-a", "to-b"]
+}
+
+test "both kinds count toward the ten, and the point is blamed even for a hop that isn't shown" {
+  elsewhere = hop("ab", "A", "B", 1, further_north)
+  one_way = List.filled_by(10, i => hop("{i}", "Z", "A", 1))
+  reasons = one_way.map(entry => {
+    "; rejected A -> Z by {entry.transformation.code} reversed: it can't be run backward"
+  })
+
+  expect "{failure_both_ways(one_way + [elsewhere], "A", "Z")}"
+    == "no chain from A to Z for this point{reasons.join("")}; and 1 more"
+  expect "{failure_both_ways(one_way + [hop("ya", "Y", "A", 1)], "A", "Z")}"
+    == "no chain from A to Z{reasons.join("")}; and 1 more"
+}
+
+test "of more than ten, each group has the hops that an area rejected first" {
+  catalogue = List.filled(9, hop("1", "Y", "A", 1)) + [
+    hop("2", "Z", "A", 1),
+    hop("3", "A", "B", 1, further_north),
+    hop("4", "A", "Z", 1, further_north),
+  ]
+
+  problem = failure_both_ways(catalogue, "A", "Z")
+  expect "{problem}"
+    == "no chain from A to Z for this point; rejected {problem.rejected[1]}"
+      + "; rejected {problem.one_way[9]}; rejected {problem.rejected[0]}"
+      + "; rejected {problem.one_way[0]}".repeat(7)
+      + "; and 2 more"
 }
 
 fn a_to_b(catalogue: [Hop]) -> Text { shown(plan_both_ways(catalogue, "A", "B", paris)) }
@@ -140,5 +203,5 @@ test "an entry that's listed under a system where it doesn't arrive gives no hop
     each(london, paris),
     _ => [],
     _ => arriving(datums, "WGS84"),
-  ) fails NoChain { rejected: [], .. }
+  ) fails NoChain { rejected: [], one_way: [], .. }
 }

@@ -1,6 +1,6 @@
 // Compares the planner with a search of every chain, which uses none of the package's code.
 
-import datum_chain { Area, Chain, Hop, Millimetres, NoChain, Point, Transformation }
+import datum_chain { Area, Chain, Hop, Millimetres, NoChain, OneWay, Point, Transformation }
 import random
 import ./catalogues { arriving, hop, leaving, with_backward }
 
@@ -108,13 +108,17 @@ fn Request.fail_if_unreadable(self, lookup: Lookup, system: Str) {
   if @unreadable.has(problem) { fail problem }
 }
 
-type Outcome = found(Chain) | no_chain(List<Hop>) | unreadable(Unreadable)
+type Outcome =
+  | found(Chain)
+  | no_chain(rejected: List<Hop>, one_way: List<Hop>)
+  | unreadable(Unreadable)
 
 fn expected_outcome(request: Request) -> Outcome {
   Request { catalogue, second_catalogue, source, target, point, .. } = request
   all_hops = catalogue + backward_hops(second_catalogue else [])
-  var rejected = List<Hop>()
-  for hops in best_chains(all_hops, source, point) {
+  chains = best_chains(all_hops, source, point)
+  var rejected = List<Hop>(), one_way = List<Hop>()
+  for hops in chains {
     system = end_of(source, hops)
     if system == target { return :found(Chain { hops, accuracy_mm: error_of(hops) }) }
     request.fail_if_unreadable(:first, system)
@@ -122,9 +126,16 @@ fn expected_outcome(request: Request) -> Outcome {
     rejected += all_hops.filter(entry => {
       entry.from == system and not covers(entry.transformation.area, point)
     })
+
+    one_way += (second_catalogue else []).filter(entry => {
+      entry.transformation.to == system
+        and entry.transformation.backward_accuracy_mm is none
+        and covers(entry.transformation.area, point)
+        and chains.all(other => end_of(source, other) != entry.from)
+    })
   }
 
-  :no_chain(rejected)
+  :no_chain(rejected, one_way)
 }
 
 fn Request.leaving(self, system: Str) -> List<Transformation> {
@@ -151,7 +162,11 @@ fn Request.plan(self) -> Chain {
 fn actual_outcome(request: Request) -> Outcome {
   chain = request.plan() catch NoChain(problem) {
     expect problem.source == request.source and problem.target == request.target
-    return :no_chain(problem.rejected.map(rejection => rejection.hop))
+    one_way = problem.one_way.map(OneWay { published } => {
+      Hop { from: published.from, transformation: published.transformation }
+    })
+
+    return :no_chain(problem.rejected.map(rejection => rejection.hop), one_way)
   }
 
   :found(chain)
@@ -235,7 +250,11 @@ test "it agrees with a search of every chain, on 2,000 catalogues" {
 }
 
 test "it agrees on 2,000 more with a second lookup, which sometimes reads another catalogue" {
-  var rng = random.new(2), without_chain = 0, with_mixed_chain = 0, with_failure = 0
+  var rng = random.new(2)
+  var without_chain = 0
+  var with_one_way = 0
+  var with_mixed_chain = 0
+  var with_failure = 0
   for _ in 0..2_000 {
     catalogue = random_catalogue(edit rng, 16)
     second_catalogue = if rng.below(4) == 0 { random_catalogue(edit rng, 16) } else { catalogue }
@@ -248,6 +267,7 @@ test "it agrees on 2,000 more with a second lookup, which sometimes reads anothe
         :found(chain) => if 0 < chain.hops.count(step => step.is_backward) < chain.hops.size {
           with_mixed_chain += 1
         }
+        :no_chain(_, [_, ..]) => with_one_way += 1
         else => without_chain += 1
       }
 
@@ -255,5 +275,6 @@ test "it agrees on 2,000 more with a second lookup, which sometimes reads anothe
     }
   }
 
+  expect with_one_way > 1_000
   expect without_chain > 1_000 and with_mixed_chain > 200 and with_failure > 1_000
 }
