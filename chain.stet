@@ -43,15 +43,19 @@ pub data OneWay { published: Published }
 //
 // `one_way` has every one-way transformation whose area includes the point, and that arrives at
 // such a system from one that the point can't get to. It's empty if there's no second lookup.
+//
+// `is_target_unknown` means that neither of two lookups lists anything for the target, and no
+// reported hop ends there. With just one lookup, it's always false.
 pub data NoChain {
   source: Text,
   target: Text,
   rejected: List<Rejection>,
   one_way: List<OneWay> = [],
+  is_target_unknown: Bool = false,
 }
 
 // Returns the hop that runs it backward, or none if it's one-way.
-pub fn Published.reversed(self) -> Hop? {
+internal fn Published.reversed(self) -> Hop? {
   Transformation { code, to, accuracy_mm, area, backward_accuracy_mm } = @transformation
   transformation = Transformation {
     code,
@@ -62,6 +66,11 @@ pub fn Published.reversed(self) -> Hop? {
   }
 
   Hop { from: to, transformation, is_backward: true }
+}
+
+internal fn NoChain.reports_hop_to_target(self) -> Bool {
+  @rejected.any(rejection => rejection.hop.transformation.to == @target)
+    or @one_way.any(one_way => one_way.published.from == @target)
 }
 
 pub Hop is Shown {
@@ -91,6 +100,8 @@ const max_shown = 10
 pub NoChain is Shown {
   fn text(self) -> Text {
     headline = "no chain from {@source} to {@target}"
+    if @is_target_unknown { return "{headline}: the catalogue doesn't know {@target}" }
+
     count = @rejected.size + @one_way.size
     if count == 0 { return "{headline}: the catalogue doesn't link them" }
 

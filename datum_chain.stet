@@ -32,7 +32,8 @@ pub type NoLookup = chain.NoLookup
 // If there is none, it fails with a NoChain, which says which hops were rejected and why.
 //
 // `leaving` lists the transformations that leave a system, and `arriving` those that arrive at one.
-// Backward hops come only from `arriving`, so if it's left out, there are none.
+// Backward hops come only from `arriving`, so if it's left out, there are none. With both, the
+// failure also says whether the catalogue knows the target at all.
 //
 // Each lookup is asked about each system at most once, and if it fails, so does this call, with the
 // same failure. So a lookup that calls `plan` itself has to catch that call's NoChain, or it will
@@ -137,7 +138,8 @@ pub fn plan<E>(
     }
 
     search.expand(ask(search.current, leaving))
-    if ask_second(search.current, arriving) is some(listed) { search.expand_backward(listed) }
+    second_answer = ask_second(search.current, arriving)
+    if second_answer is some(listed) { search.expand_backward(listed) }
     if not search.advance() {
       prove every end: Text {
         every hops: List<Hop> {
@@ -164,7 +166,17 @@ pub fn plan<E>(
       }
 
       one_way = search.one_way_from_unreached()
-      fail NoChain { source, target, rejected: search.rejected, one_way }
+      var problem = NoChain { source, target, rejected: search.rejected, one_way }
+
+      // The first lookup alone can't tell a mistyped target from one that nothing leaves.
+      if second_answer is not none {
+        from_target = ask(target, leaving)
+        to_target = ask_second(target, arriving)
+        problem.is_target_unknown =
+          from_target.is_empty() and to_target is some([]) and not problem.reports_hop_to_target()
+      }
+
+      fail problem
     }
   }
 

@@ -4,7 +4,8 @@ import datum_chain {
   Area, Chain, Hop, Millimetres, NoChain, OneWay, Point, Published, Transformation,
 }
 import ./catalogues {
-  arriving, failure_both_ways, further_north, hop, leaving, plan_both_ways, plan_in, with_backward,
+  arriving, failure_both_ways, further_north, here, hop, leaving, plan_both_ways, plan_in,
+  with_backward,
 }
 
 const britain = Area { south: 49_000_000, north: 61_000_000, west: -9_000_000, east: 2_000_000 }
@@ -126,6 +127,40 @@ test "of more than ten, each group has the hops that an area rejected first" {
       + "; rejected {problem.one_way[9]}; rejected {problem.rejected[0]}"
       + "; rejected {problem.one_way[0]}".repeat(7)
       + "; and 2 more"
+}
+
+test "a mistyped target isn't blamed on the point, though the failure keeps its rejections" {
+  problem = failure_both_ways(datums, "ED50", "WSG84", paris)
+  expect problem.is_target_unknown
+  expect "{problem}" == "no chain from ED50 to WSG84: the catalogue doesn't know WSG84"
+  expect problem.rejected == failure_both_ways(datums, "ED50", "OSGB36", paris).rejected
+  expect failure_both_ways(datums, "WGS84", "WSG84", paris).one_way.size == 1
+}
+
+test "a target is known if either lookup lists anything for it" {
+  catalogue = [each(hop("yz", "Y", "Z", 1, further_north), hop("zy", "Z", "Y", 1))]
+  expect "{failure_both_ways(catalogue, "A", "Z")}"
+    == "no chain from A to Z: the catalogue doesn't link them"
+}
+
+test "a target is known if a reported hop ends there, though neither lookup lists anything" {
+  forward = [hop("az", "A", "Z", 1, further_north)]
+  expect datum_chain.plan(
+    "A",
+    "Z",
+    here,
+    system => leaving(forward, system),
+    _ => [],
+  ) fails NoChain { is_target_unknown: false, .. }
+
+  backward = [each(hop("za", "Z", "A", 1), with_backward(hop("za", "Z", "A", 1, further_north), 1))]
+  expect datum_chain.plan(
+    "A",
+    "Z",
+    here,
+    _ => [],
+    system => arriving(backward, system),
+  ) fails NoChain { is_target_unknown: false, .. }
 }
 
 fn a_to_b(catalogue: [Hop]) -> Text { shown(plan_both_ways(catalogue, "A", "B", paris)) }

@@ -79,6 +79,11 @@ test "each system is asked about once by each lookup, the first before the secon
   expect systems_asked_about() == "A to-A B to-B C to-C"
 }
 
+test "with no chain, both are lastly asked about the target, whatever the first one lists" {
+  expect datum_chain.plan("C", "A", here, look_up, look_up_arrivals) fails NoChain { .. }
+  expect systems_asked_about() == "C to-C Z to-Z A to-A"
+}
+
 data Forbidden { system: Text }
 
 test "the two lookups can fail in different ways" {
@@ -98,4 +103,11 @@ test "a NoChain from a lookup that plans for itself is passed on, like any other
     _ = datum_chain.plan(system, "E", here, look_up)
     look_up(system)
   }) fails NoChain { source: "A", target: "E", .. }
+}
+
+test "so is a second lookup's, and nothing more is asked" {
+  problem = NoChain { source: "X", target: "Y", rejected: [] }
+  expect datum_chain.plan("A", "Z", here, look_up, _ => fail problem) fails NoChain(got)
+    and got == problem
+  expect systems_asked_about() == "A"
 }

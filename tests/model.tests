@@ -110,7 +110,7 @@ fn Request.fail_if_unreadable(self, lookup: Lookup, system: Str) {
 
 type Outcome =
   | found(Chain)
-  | no_chain(rejected: List<Hop>, one_way: List<Hop>)
+  | no_chain(rejected: List<Hop>, one_way: List<Hop>, is_target_unknown: Bool)
   | unreadable(Unreadable)
 
 fn expected_outcome(request: Request) -> Outcome {
@@ -135,7 +135,13 @@ fn expected_outcome(request: Request) -> Outcome {
     })
   }
 
-  :no_chain(rejected, one_way)
+  published = second_catalogue else return :no_chain(rejected, one_way, false)
+  request.fail_if_unreadable(:first, target)
+  request.fail_if_unreadable(:second, target)
+  is_known = (catalogue + one_way).any(entry => entry.from == target)
+    or (published + rejected).any(entry => entry.transformation.to == target)
+
+  :no_chain(rejected, one_way, not is_known)
 }
 
 fn Request.leaving(self, system: Str) -> List<Transformation> {
@@ -166,7 +172,8 @@ fn actual_outcome(request: Request) -> Outcome {
       Hop { from: published.from, transformation: published.transformation }
     })
 
-    return :no_chain(problem.rejected.map(rejection => rejection.hop), one_way)
+    rejected = problem.rejected.map(rejection => rejection.hop)
+    return :no_chain(rejected, one_way, problem.is_target_unknown)
   }
 
   :found(chain)
@@ -253,6 +260,7 @@ test "it agrees on 2,000 more with a second lookup, which sometimes reads anothe
   var rng = random.new(2)
   var without_chain = 0
   var with_one_way = 0
+  var with_unknown_target = 0
   var with_mixed_chain = 0
   var with_failure = 0
   for _ in 0..2_000 {
@@ -267,7 +275,8 @@ test "it agrees on 2,000 more with a second lookup, which sometimes reads anothe
         :found(chain) => if 0 < chain.hops.count(step => step.is_backward) < chain.hops.size {
           with_mixed_chain += 1
         }
-        :no_chain(_, [_, ..]) => with_one_way += 1
+        :no_chain(_, _, true) => with_unknown_target += 1
+        :no_chain(_, [_, ..], _) => with_one_way += 1
         else => without_chain += 1
       }
 
@@ -275,6 +284,6 @@ test "it agrees on 2,000 more with a second lookup, which sometimes reads anothe
     }
   }
 
-  expect with_one_way > 1_000
+  expect with_one_way > 1_000 and with_unknown_target > 200
   expect without_chain > 1_000 and with_mixed_chain > 200 and with_failure > 1_000
 }
