@@ -6,7 +6,8 @@ pub module
 import ./area
 import ./chain
 import ./rules {
-  connects, is_listed, is_no_worse, is_route, is_tie, never_revisits, suits, summed_error, wins_tie,
+  connects, is_listed, is_listed_arriving, is_one_way_for, is_no_worse, is_route, is_tie,
+  never_revisits, suits, summed_error, wins_tie,
 }
 import ./search { Search }
 
@@ -108,6 +109,55 @@ pub fn plan<E>(
     }
   }
 
+  // A transformation is only called one-way if it is, and leads here from somewhere out of reach.
+  claim if fails NoChain(problem) {
+    every one_way in problem.one_way {
+      is_listed_arriving(one_way.published, arriving)
+        and is_one_way_for(one_way.published, point)
+        and every hops: List<Hop> {
+          not is_route(hops, source, one_way.published.from, point, leaving, arriving)
+        }
+    }
+  }
+
+  claim if fails NoChain(problem) {
+    every one_way in problem.one_way {
+      any hops: List<Hop> {
+        is_route(hops, source, one_way.published.transformation.to, point, leaving, arriving)
+      }
+    }
+  }
+
+  // None of those goes unreported.
+  claim if fails NoChain(problem) {
+    every published: Published {
+      every hops: List<Hop> {
+        if is_route(hops, source, published.transformation.to, point, leaving, arriving)
+            and is_listed_arriving(published, arriving)
+            and is_one_way_for(published, point) {
+          problem.one_way.has(OneWay { published }) or any other: List<Hop> {
+            is_route(other, source, published.from, point, leaving, arriving)
+          }
+        }
+      }
+    }
+  }
+
+  // Only a second lookup can show that the target is unknown. `no_lookup` fails for every system.
+  claim if fails NoChain(problem) {
+    if problem.is_target_unknown { leaving(target) returns [] and arriving(target) returns [] }
+  }
+
+  claim if fails NoChain(problem) {
+    if every system: Text { not (arriving(system) fails NoLookup(_)) } {
+      problem.is_target_unknown
+        == (leaving(target) returns []
+          and arriving(target) returns []
+          and (every rejection in problem.rejected { rejection.hop.transformation.to != target })
+          and every one_way in problem.one_way { one_way.published.from != target })
+    }
+  }
+
   claim before ask(system, _) { ask(system) never called }
   claim before ask_second(system, _) { ask_second(system) never called and ask(system) returned _ }
 
@@ -137,6 +187,21 @@ pub fn plan<E>(
       }
     }
 
+    invariant every one_way in search.one_way {
+      search.has_settled(one_way.published.transformation.to)
+        and is_listed_arriving(one_way.published, arriving)
+        and is_one_way_for(one_way.published, point)
+    }
+
+    invariant every published: Published {
+      if search.has_settled(published.transformation.to)
+          and published.transformation.to != search.current
+          and is_listed_arriving(published, arriving)
+          and is_one_way_for(published, point) {
+        search.one_way.has(OneWay { published })
+      }
+    }
+
     search.expand(ask(search.current, leaving))
     second_answer = ask_second(search.current, arriving)
     if second_answer is some(listed) { search.expand_backward(listed) }
@@ -149,20 +214,13 @@ pub fn plan<E>(
         search.routes_end_settled(hops, end)
       }
 
-      prove every rejection in search.rejected {
-        any hops: List<Hop> {
-          is_route(hops, source, rejection.hop.from, point, leaving, arriving)
+      prove every end: Text {
+        if search.has_settled(end) {
+          any hops: List<Hop> { is_route(hops, source, end, point, leaving, arriving) }
         }
       } by {
-        search.settled_is_reached(rejection.hop.from)
-        prove is_route(
-          search.route_to(rejection.hop.from),
-          source,
-          rejection.hop.from,
-          point,
-          leaving,
-          arriving,
-        )
+        search.settled_is_reached(end)
+        prove is_route(search.route_to(end), source, end, point, leaving, arriving)
       }
 
       one_way = search.one_way_from_unreached()

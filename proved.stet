@@ -27,7 +27,7 @@ fn Catalogue.look_up_arrivals(self, system: Str) -> List<Published> fails NoLook
   arriving.get(system) else []
 }
 
-// The first four claims are about what would hurt a surveyor, and use none of the words in
+// The first six claims are about what would hurt a surveyor, and use none of the words in
 // rules.stet.
 pub fn plan_in(catalogue: Catalogue, source: Str, target: Str, point: Point) -> Chain
     fails NoChain | Unreadable {
@@ -42,6 +42,31 @@ pub fn plan_in(catalogue: Catalogue, source: Str, target: Str, point: Point) -> 
   // A chain never looks more accurate than one of its hops.
   claim if succeeds {
     every hop in result.hops { hop.transformation.accuracy_mm <= result.accuracy_mm }
+  }
+
+  // A point is only moved backward by an entry that allows it, and at the accuracy that it gives.
+  claim if succeeds {
+    every hop in result.hops {
+      if hop.is_backward {
+        catalogue.arriving is some(arriving)
+          and arriving.get(hop.from) is some(listed)
+          and any entry in listed {
+            entry.transformation.code == hop.transformation.code
+              and entry.from == hop.transformation.to
+              and entry.transformation.to == hop.from
+              and entry.transformation.backward_accuracy_mm == hop.transformation.accuracy_mm
+          }
+      }
+    }
+  }
+
+  // A caller who passes no second lookup is told nothing that they weren't before.
+  claim if fails NoChain(problem) {
+    if catalogue.arriving is none {
+      problem.one_way.is_empty()
+        and not problem.is_target_unknown
+        and every rejection in problem.rejected { not rejection.hop.is_backward }
+    }
   }
 
   claim never panics

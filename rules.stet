@@ -33,6 +33,20 @@ pub spec fn undoes_one_of(hop: Hop, listed: [Published]) -> Bool {
 
 pub spec fn suits(hop: Hop, point: Point) -> Bool { hop.transformation.area.includes(point) }
 
+// The transformation suits the point, but can't be run backward.
+pub spec fn is_one_way_for(published: Published, point: Point) -> Bool {
+  published.transformation.backward_accuracy_mm is none
+    and published.transformation.area.includes(point)
+}
+
+// The second lookup lists it under the system where it arrives.
+pub spec fn is_listed_arriving<E>(
+  published: Published,
+  arriving: readonly fn(Str) -> List<Published> fails NoLookup | E,
+) -> Bool {
+  arriving(published.transformation.to) returns listed and listed.has(published)
+}
+
 // The first hop leaves the source, each other one leaves where the one before it arrived, and the
 // last one arrives at the target.
 pub spec fn connects(hops: [Hop], source: Str, target: Str) -> Bool {

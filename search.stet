@@ -4,8 +4,8 @@
 import ./area { Point }
 import ./chain { Chain, Hop, OneWay, Published, Rejection, Transformation }
 import ./rules {
-  backward_count, connects, is_no_worse, is_tie, never_revisits, ranks_before, suits, summed_error,
-  undoes_one_of, wins_tie,
+  backward_count, connects, is_no_worse, is_one_way_for, is_tie, never_revisits, ranks_before,
+  suits, summed_error, undoes_one_of, wins_tie,
 }
 
 part proofs/search
@@ -94,7 +94,30 @@ pub fn Search.expand_backward(edit self, listed: [Published]) {
         or (hop.from == @current and hop.is_backward and undoes_one_of(hop, listed)))
   }
 
-  for published in listed {
+  claim every one_way: OneWay {
+    @one_way.has(one_way)
+      == ((old @one_way).has(one_way)
+        or (one_way.published.transformation.to == @current
+          and is_one_way_for(one_way.published, @point)
+          and listed.has(one_way.published)))
+  }
+
+  for at, published in listed {
+    invariant @is_sound() and @is_in_order() and @has_noted_rejections() and @has_broken_ties()
+    invariant every hop: Hop {
+      @seen.has(hop)
+        == ((old @seen).has(hop)
+          or (hop.from == @current and hop.is_backward and undoes_one_of(hop, listed[..at])))
+    }
+
+    invariant every one_way: OneWay {
+      @one_way.has(one_way)
+        == ((old @one_way).has(one_way)
+          or (one_way.published.transformation.to == @current
+            and is_one_way_for(one_way.published, @point)
+            and listed[..at].has(one_way.published)))
+    }
+
     // The lookup has listed this under the wrong system, so it gives no hop from here.
     if published.transformation.to != @current { continue }
     if published.reversed() is some(hop) {
@@ -200,6 +223,10 @@ pub fn Search.chain(self) -> Chain {
 // Returns the one-way transformations from systems that weren't reached. Until the search is
 // exhausted, any of those might be reached some other way.
 pub fn Search.one_way_from_unreached(self) -> List<OneWay> {
+  claim every one_way: OneWay {
+    result.has(one_way) == (@one_way.has(one_way) and not @has_settled(one_way.published.from))
+  }
+
   @one_way.filter(one_way => not @is_settled(one_way.published.from))
 }
 
