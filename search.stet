@@ -64,22 +64,7 @@ pub fn Search.expand(edit self, take transformations: List<Transformation>) {
         and (old transformations).has(hop.transformation))
   }
 
-  for at, transformation in take transformations {
-    invariant @is_sound() and @is_in_order() and @has_noted_rejections() and @has_broken_ties()
-    invariant every hop in old @seen { @seen.has(hop) }
-    invariant every i in 0..at {
-      @seen.has(Hop { from: @current, transformation: (old transformations)[i] })
-    }
-
-    invariant every hop in @seen {
-      (old @seen).has(hop)
-        or (hop.from == @current
-          and not hop.is_backward
-          and (old transformations).has(hop.transformation))
-    }
-
-    @consider(Hop { from: @current, transformation })
-  }
+  for transformation in take transformations { @consider(Hop { from: @current, transformation }) }
 }
 
 // Takes in the transformations that arrive at the current system, to run them backward.
@@ -108,14 +93,6 @@ pub fn Search.expand_backward(edit self, listed: [Published]) {
       @seen.has(hop)
         == ((old @seen).has(hop)
           or (hop.from == @current and hop.is_backward and undoes_one_of(hop, listed[..at])))
-    }
-
-    invariant every one_way: OneWay {
-      @one_way.has(one_way)
-        == ((old @one_way).has(one_way)
-          or (one_way.published.transformation.to == @current
-            and is_one_way_for(one_way.published, @point)
-            and listed[..at].has(one_way.published)))
     }
 
     // The lookup has listed this under the wrong system, so it gives no hop from here.
