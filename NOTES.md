@@ -1,32 +1,36 @@
 # Notes
 
 ## Open questions
-- **What if the second lookup lists a transformation that arrives at some other system?** Running it
-  backward from the system that was asked about would make up a hop, against rule 8. So it's neither
-  used nor reported, though it still counts as the lookup listing something for the target. Failing
-  would show up the caller's slip, but would give every caller a new failure to handle.
+- **What if a chain that's retraced has a one-way transformation?** The ticket gives a way home for
+  any planned chain, but running that one backward is against rule 8, and going round it is against
+  rule 9. So retracing fails with `NoWayHome`, which names the one-way transformations. The caller
+  can still plan the return, knowing that the point may not come back to where it started.
 
 ## Rules that must always hold
-They all hold whether or not hops may run backward.
+They all hold whether or not hops may run backward, and for a way home as for a planned chain.
 
 1. My point is never moved by a transformation whose area of use excludes it.
 2. The chain starts at my source and ends at my target, with no gaps, by hops from my catalogue.
 3. The chain never visits a system twice.
-4. No valid chain has a smaller summed error, and none with the same error has fewer hops. The
-   accuracy that I'm told is the sum of the hops' own, as travelled.
+4. No valid chain has a smaller summed error than one that I plan, and none with the same error has
+   fewer hops. The accuracy that I'm told is the sum of the hops' own, as travelled.
 5. The planner tells me that there's no chain only if there is none, and then which hops were rejected
    and why.
 6. Planning never changes my catalogue.
 7. The order of my catalogue's entries has no say in which chain I get.
 8. A transformation is never run backward unless my catalogue says that it can be, and a hop is marked
    as backward exactly when it is.
+9. The way home uses the very transformations that took my point out, and no others.
+10. Retracing the way home gives me my first chain again, exactly.
 
 ## Other rules
 ### The catalogue
 - Systems' codes are compared exactly, so "EPSG:4326" and "epsg:4326" are different systems.
 - The caller supplies a figure for an unknown accuracy. A 0 counts as exact.
-- Forward hops come only from the first lookup, and backward hops only from the second, even if the
-  two disagree. A transformation's area of use is the same both ways.
+- In planning, forward hops come only from the first lookup, and backward hops only from the second,
+  even if the two disagree. A transformation's area of use is the same both ways.
+- If the second lookup lists an entry under a system where it doesn't arrive, the entry is neither
+  used nor reported. It still counts as the lookup listing something for the target.
 - Systems are asked about in the order of their best chains. If two are reached with the same error,
   hops and backward hops, by the same code from the same system, the lower one comes first.
 - Each lookup is asked about a system at most once, the first before the second.
@@ -67,3 +71,11 @@ They all hold whether or not hops may run backward.
   neither lists anything, and no reported hop ends there, the target is unknown. The failure keeps
   what it reports, but its message says only that the catalogue doesn't know the target.
 - An unknown source gives a plain `NoChain`, and so does an unknown target without a second lookup.
+
+### The way home
+- It has the chain's transformations in the opposite order, each run the other way, even where
+  planning the return would find a more accurate chain. A chain with no hops retraces to itself.
+- Each hop goes home by the entry that it was planned from. That entry alone says whether it can, and
+  how accurately, whatever the other lookup or another entry with the same code says.
+- `NoWayHome` has every one-way transformation of the chain, in the order that the way home would meet
+  them. Its message shows the first ten, and then ends "; and N more".
