@@ -54,18 +54,29 @@ pub data NoChain {
   is_target_unknown: Bool = false,
 }
 
+// A chain can't be retraced, because of these transformations. They're in the order that the way
+// home would meet them.
+pub data NoWayHome { one_way: List<OneWay> }
+
 // Returns the hop that runs it backward, or none if it's one-way.
-internal fn Published.reversed(self) -> Hop? {
-  Transformation { code, to, accuracy_mm, area, backward_accuracy_mm } = @transformation
+internal fn Published.reversed(self) -> Hop? { hop_back(@from, @transformation, is_backward: true) }
+
+// Returns the hop that runs the same transformation the other way, or none if that's one-way.
+internal fn Hop.reversed(self) -> Hop? {
+  hop_back(@from, @transformation, is_backward: not @is_backward)
+}
+
+fn hop_back(from: Str, outward: Transformation, is_backward: Bool) -> Hop? {
+  Transformation { code, to, accuracy_mm, area, backward_accuracy_mm } = outward
   transformation = Transformation {
     code,
-    to: @from,
+    to: from,
     accuracy_mm: try backward_accuracy_mm,
     area,
     backward_accuracy_mm: accuracy_mm,
   }
 
-  Hop { from: to, transformation, is_backward: true }
+  Hop { from: to, transformation, is_backward }
 }
 
 internal fn NoChain.reports_hop_to_target(self) -> Bool {
@@ -125,4 +136,12 @@ fn NoChain.reasons(self, is_wanted: fn(Str) -> Bool) -> List<Text> {
   }
 
   reasons
+}
+
+pub NoWayHome is Shown {
+  fn text(self) -> Text {
+    reasons = @one_way.first_items(max_shown).map(one_way => "; rejected {one_way}").join("")
+    rest = if @one_way.size > max_shown { "; and {@one_way.size - max_shown} more" } else { "" }
+    "the chain can't be retraced{reasons}{rest}"
+  }
 }

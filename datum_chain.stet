@@ -1,5 +1,5 @@
 // Finds the most accurate chain of datum transformations between two coordinate systems, for a
-// given point.
+// given point, and retraces a chain for the way home.
 
 pub module
 
@@ -26,6 +26,7 @@ pub type Chain = chain.Chain
 pub type Rejection = chain.Rejection
 pub type OneWay = chain.OneWay
 pub type NoChain = chain.NoChain
+pub type NoWayHome = chain.NoWayHome
 pub type NoLookup = chain.NoLookup
 
 // Returns the chain from `source` to `target` with the smallest summed error, then the fewest hops,
@@ -243,6 +244,26 @@ pub fn plan<E>(
   }
 
   search.chain()
+}
+
+// Returns the way home for a chain that `plan` or this function gave: the same transformations in
+// the opposite order, each run the other way. Planning the return may give others instead.
+//
+// If any of them is one-way, it fails with a NoWayHome, which says which.
+pub fn retrace(outward: Chain) -> Chain fails NoWayHome {
+  var hops = List<Hop>(), accuracy_mm: i128 = 0, one_way = List<OneWay>()
+  for hop in reverse outward.hops {
+    if hop.reversed() is some(back) {
+      accuracy_mm += back.transformation.accuracy_mm
+      hops.push(back)
+    } else {
+      published = Published { from: hop.from, transformation: hop.transformation }
+      one_way.push(OneWay { published })
+    }
+  }
+
+  if not one_way.is_empty() { fail NoWayHome { one_way } }
+  Chain { hops, accuracy_mm }
 }
 
 // Stands in for a second lookup that's left out. It's public only because a default has to be.

@@ -4,7 +4,7 @@ import datum_chain {
   Area, Chain, Hop, Millimetres, NoChain, OneWay, Point, Published, Transformation,
 }
 import ./catalogues {
-  arriving, failure_both_ways, further_north, here, hop, leaving, plan_both_ways, plan_in,
+  arriving, failure_both_ways, further_north, here, hop, leaving, plan_both_ways, plan_in, shown,
   with_backward,
 }
 
@@ -21,8 +21,6 @@ const datums: List<Hop> = [
 ]
 
 const outside_britain = "the point is southeast of its area of use, 49°N to 61°N and 9°W to 2°E"
-
-fn shown(chain: Chain) -> Text { chain.hops.map(step => "{step}").join(", ") }
 
 test "a GPS fix gets to a British map by two backward hops" {
   chain = plan_both_ways(datums, "WGS84", "OSGB36", london)

@@ -50,3 +50,5 @@ pub fn failure_both_ways(
 }
 
 pub fn codes(chain: Chain) -> Text { chain.hops.map(step => step.transformation.code).join(" ") }
+
+pub fn shown(chain: Chain) -> Text { chain.hops.map(step => "{step}").join(", ") }

@@ -1,0 +1,146 @@
+// Retracing a chain for the way home.
+
+import datum_chain {
+  Area, Chain, Hop, Millimetres, NoWayHome, OneWay, Point, Published, Transformation, retrace,
+}
+import ./catalogues { arriving, codes, hop, leaving, plan_both_ways, plan_in, shown, with_backward }
+
+const europe = Area { south: 34_000_000, north: 72_000_000, west: -11_000_000, east: 32_000_000 }
+const norfolk = Point { latitude: 53_000_000, longitude: 1_000_000 }
+
+fn entry(code: Str, from: Str, to: Str, forward_mm: Millimetres, backward_mm: Millimetres?) -> Hop {
+  with_backward(hop(code, from, to, forward_mm, europe), backward_mm)
+}
+
+fn planned(catalogue: [Hop], source: Str, target: Str) -> Chain {
+  plan_both_ways(catalogue, source, target, norfolk)
+}
+
+const datums: List<Hop> = [
+  entry("ostn15", "OSGB36", "ETRS89", 30, 40),
+  entry("null", "ETRS89", "WGS84", 1000, 1000),
+  entry("sea", "ED50", "ETRS89", 1000, 1500),
+]
+
+test "forward hops go home backward, whether they were planned with one lookup or two" {
+  outward = each(planned(datums, "OSGB36", "WGS84"), plan_in(datums, "OSGB36", "WGS84", norfolk))
+  expect outward.accuracy_mm == 1030
+
+  home = retrace(outward)
+  expect home.accuracy_mm == 1040
+  expect shown(home)
+    == "WGS84 -> ETRS89 by null reversed (1000 mm), ETRS89 -> OSGB36 by ostn15 reversed (40 mm)"
+}
+
+test "a backward hop goes home forward, and the way home retraces to the first chain" {
+  outward = planned(datums, "ED50", "OSGB36")
+  expect outward.accuracy_mm == 1040
+  expect shown(outward)
+    == "ED50 -> ETRS89 by sea (1000 mm), ETRS89 -> OSGB36 by ostn15 reversed (40 mm)"
+
+  home = retrace(outward)
+  expect home.accuracy_mm == 1530
+  expect shown(home)
+    == "OSGB36 -> ETRS89 by ostn15 (30 mm), ETRS89 -> ED50 by sea reversed (1500 mm)"
+  expect home.hops
+    == [datums[0], Hop { ..entry("sea", "ETRS89", "ED50", 1500, 1000), is_backward: true }]
+  expect retrace(home) == outward
+}
+
+test "a chain with no hops retraces to itself" {
+  outward = planned(datums, "ED50", "ED50")
+  expect outward == Chain { hops: [], accuracy_mm: 0 }
+  expect retrace(outward) == outward
+}
+
+test "the way home keeps its transformation, though planning finds a more accurate one" {
+  catalogue = [entry("grid", "A", "B", 200, 900), entry("shift", "A", "B", 500, 500)]
+  outward = planned(catalogue, "A", "B")
+  expect codes(outward) == "grid"
+  expect shown(retrace(outward)) == "B -> A by grid reversed (900 mm)"
+  expect shown(planned(catalogue, "B", "A")) == "B -> A by shift reversed (500 mm)"
+}
+
+test "the way home keeps its transformations, though planning breaks the tie the other way" {
+  catalogue = [
+    entry("a", "A", "C", 5, 5),
+    entry("z", "C", "B", 5, 5),
+    entry("y", "A", "D", 5, 5),
+    entry("b", "D", "B", 5, 5),
+  ]
+
+  outward = planned(catalogue, "A", "B")
+  expect codes(outward) == "y b"
+
+  home = retrace(outward)
+  expect home.accuracy_mm == 10
+  expect shown(home) == "B -> D by b reversed (5 mm), D -> A by y reversed (5 mm)"
+  expect shown(planned(catalogue, "B", "A"))
+    == "B -> C by z reversed (5 mm), C -> A by a reversed (5 mm)"
+}
+
+test "the way home's accuracy is exact, even if it's too large for an Int" {
+  worst_mm = 9_223_372_036_854_775_807
+  catalogue = [
+    entry("p", "A", "B", 1, worst_mm),
+    entry("q", "B", "C", 1, worst_mm),
+    entry("r", "C", "D", 1, worst_mm),
+  ]
+
+  outward = planned(catalogue, "A", "D")
+  expect outward.accuracy_mm == 3
+
+  home = retrace(outward)
+  expect home.accuracy_mm == 27_670_116_110_564_327_421
+  expect codes(home) == "r q p" and home.hops.all(step => step.is_backward)
+  expect retrace(home) == outward
+}
+
+test "a one-way transformation is never run backward, nor left for another way home" {
+  mean = entry("mean", "ED50", "ETRS89", 900, none)
+  catalogue = datums + [mean]
+  outward = planned(catalogue, "ED50", "OSGB36")
+  expect codes(outward) == "mean ostn15"
+
+  published = Published { from: "ED50", transformation: mean.transformation }
+  expect retrace(outward) fails NoWayHome(problem)
+    and problem.one_way == [OneWay { published }]
+    and "{problem}"
+      == "the chain can't be retraced"
+        + "; rejected ETRS89 -> ED50 by mean reversed: it can't be run backward"
+
+  expect codes(planned(catalogue, "OSGB36", "ED50")) == "ostn15 sea"
+}
+
+test "the failure holds every one-way transformation, last first, and its message shows ten" {
+  (count, ending) = each((10, ""), (11, "; and 1 more"), (25, "; and 15 more"))
+  catalogue = List.filled_by(count, i => entry("t{i}", "{i}", "{i + 1}", 1, none))
+  reasons = List
+    .filled_by(count, i => {
+      "; rejected {i + 1} -> {i} by t{i} reversed: it can't be run backward"
+    })
+    .reversed()
+
+  expect retrace(planned(catalogue, "0", "{count}")) fails NoWayHome(problem)
+    and problem.one_way.map(one_way => "; rejected {one_way}") == reasons
+    and "{problem}" == "the chain can't be retraced{reasons[..10].join("")}{ending}"
+}
+
+// The two lookups each list one version of a transformation.
+fn planned_from(first: Hop, second: Hop, source: Str, target: Str) -> Chain {
+  datum_chain.plan(
+    source,
+    target,
+    norfolk,
+    system => leaving([first], system),
+    system => arriving([second], system),
+  )
+}
+
+test "if the lookups disagree, a hop goes home by the entry that it was planned from" {
+  first = entry("t", "A", "B", 1, 2)
+  second = entry("t", "A", "B", 3, 4)
+  expect shown(retrace(planned_from(first, second, "A", "B"))) == "B -> A by t reversed (2 mm)"
+  expect shown(retrace(planned_from(first, second, "B", "A"))) == "A -> B by t (3 mm)"
+  expect retrace(planned_from(with_backward(first, none), second, "A", "B")) fails NoWayHome { .. }
+}
