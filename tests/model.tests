@@ -1,6 +1,9 @@
-// Compares the planner with a search of every chain, which uses none of the package's code.
+// Compares the planner with a search of every chain, and retracing with a look through the
+// catalogue. Neither uses any of the package's code.
 
-import datum_chain { Area, Chain, Hop, Millimetres, NoChain, OneWay, Point, Transformation }
+import datum_chain {
+  Area, Chain, Hop, Millimetres, NoChain, NoWayHome, OneWay, Point, Published, Transformation,
+}
 import random
 import ./catalogues { arriving, hop, leaving, with_backward }
 
@@ -286,4 +289,46 @@ test "it agrees on 2,000 more with a second lookup, which sometimes reads anothe
 
   expect with_one_way > 1_000 and with_unknown_target > 200
   expect without_chain > 1_000 and with_mixed_chain > 200 and with_failure > 1_000
+}
+
+// A hop goes home as the entry that it undid, or else by undoing its own entry.
+fn expected_hop_home(step: Hop, published: [Hop]) -> Hop? {
+  if not step.is_backward { return backward_hops([step]).first() }
+  published.first_where(entry => backward_hops([entry]) == [step])
+}
+
+test "the way home agrees with the catalogue, and retraces to the first chain, on 2,000 more" {
+  var rng = random.new(3), with_mixed_chain = 0, with_one_way = 0, with_other_plan = 0
+  for _ in 0..2_000 {
+    catalogue = random_catalogue(edit rng, 24)
+    published = if rng.below(4) == 0 { random_catalogue(edit rng, 24) } else { catalogue }
+    second_catalogue: List<Hop>? = if rng.below(4) == 0 { none } else { published }
+    point = random_point(edit rng)
+    source = random_system(edit rng)
+    for target in systems {
+      request = Request { catalogue, second_catalogue, source, target, point, unreadable: [] }
+      :found(outward) = agreed_outcome(request) else continue
+      steps = outward.hops.reversed()
+      one_way = steps.filter(step => expected_hop_home(step, published) is none).map(step => {
+        OneWay { published: Published { from: step.from, transformation: step.transformation } }
+      })
+
+      if not one_way.is_empty() {
+        expect datum_chain.retrace(outward) fails NoWayHome(problem) and problem.one_way == one_way
+        with_one_way += 1
+        continue
+      }
+
+      hops = steps.filter_map(step => expected_hop_home(step, published))
+      home = datum_chain.retrace(outward)
+      expect home == Chain { hops, accuracy_mm: error_of(hops) }
+      expect datum_chain.retrace(home) == outward
+
+      if 0 < hops.count(step => step.is_backward) < hops.size { with_mixed_chain += 1 }
+      planned_home = agreed_outcome(Request { ..request, source: target, target: source })
+      if planned_home is :found(other) and other != home { with_other_plan += 1 }
+    }
+  }
+
+  expect with_mixed_chain > 200 and with_one_way > 1_000 and with_other_plan > 200
 }
