@@ -6,8 +6,8 @@ pub module
 import ./area
 import ./chain
 import ./rules {
-  connects, is_listed, is_listed_arriving, is_one_way_for, is_no_worse, is_route, is_tie,
-  never_revisits, suits, summed_error, wins_tie,
+  connects, is_listed, is_listed_arriving, is_one_way, is_one_way_for, is_no_worse, is_route,
+  is_tie, never_revisits, retraces, suits, summed_error, wins_tie,
 }
 import ./search { Search }
 
@@ -251,6 +251,21 @@ pub fn plan<E>(
 //
 // If any of them is one-way, it fails with a NoWayHome, which says which.
 pub fn retrace(outward: Chain) -> Chain fails NoWayHome {
+  claim fails == any hop in outward.hops { is_one_way(hop) }
+  claim if succeeds { retraces(result.hops, outward.hops) }
+  claim if succeeds { result.accuracy_mm == summed_error(result.hops) }
+  claim terminates
+
+  // It names just the chain's one-way transformations.
+  claim if fails NoWayHome(problem) {
+    every published: Published {
+      problem.one_way.has(OneWay { published }) == any hop in outward.hops {
+        is_one_way(hop)
+          and published == Published { from: hop.from, transformation: hop.transformation }
+      }
+    }
+  }
+
   var hops = List<Hop>(), accuracy_mm: i128 = 0, one_way = List<OneWay>()
   for hop in reverse outward.hops {
     if hop.reversed() is some(back) {

@@ -1,9 +1,10 @@
 // `plan` is proved for the lookups that this package passes it. These stand for all that give the
 // same answer each time: they read any catalogue, needn't agree, and may fail for any system.
 
-import ./datum_chain { Chain, Hop, NoChain, NoLookup, Point, Published, Transformation }
+import ./datum_chain { Chain, Hop, NoChain, NoLookup, Point, Published, Transformation, retrace }
 import ./rules {
-  connects, is_no_worse, is_route, is_tie, suits, summed_error, undoes_one_of, wins_tie,
+  connects, is_no_worse, is_route, is_tie, never_revisits, suits, summed_error, undoes_one_of,
+  wins_tie,
 }
 
 // `arriving` is none if there's no second lookup.
@@ -141,4 +142,43 @@ proof fn only_one_wins(a: [Hop], b: [Hop]) {
   claim a == b
 
   if a.size > 0 { only_one_wins(a[..a.size - 1], b[..b.size - 1]) }
+}
+
+// The way home can always be retraced, and that gives the first chain again.
+pub proof fn round_trip_is_exact(outward: Chain) {
+  require outward.accuracy_mm == summed_error(outward.hops)
+  claim if retrace(outward) returns home { retrace(home) returns again and again == outward }
+}
+
+// What holds of a planned chain holds of its way home, apart from being the best.
+pub proof fn way_home_is_valid(outward: Chain, source: Str, target: Str, point: Point) {
+  require connects(outward.hops, source, target), never_revisits(outward.hops, source)
+  require every hop in outward.hops { suits(hop, point) }
+  claim if retrace(outward) returns home { connects(home.hops, target, source) }
+  claim if retrace(outward) returns home { never_revisits(home.hops, target) }
+  claim if retrace(outward) returns home {
+    every hop in home.hops { suits(hop, point) }
+  }
+}
+
+// A point only goes home by the catalogue's entries, and only backward by one that allows it, at
+// the accuracy that it gives. This uses none of the words in rules.stet.
+pub proof fn way_home_is_allowed(catalogue: Catalogue, source: Str, target: Str, point: Point) {
+  claim if plan_in(catalogue, source, target, point) returns outward
+      and retrace(outward) returns home {
+    every hop in home.hops {
+      if hop.is_backward {
+        catalogue.leaving.get(hop.transformation.to) is some(listed) and any entry in listed {
+          entry.code == hop.transformation.code
+            and entry.to == hop.from
+            and entry.area == hop.transformation.area
+            and entry.backward_accuracy_mm == hop.transformation.accuracy_mm
+        }
+      } else {
+        catalogue.arriving is some(arriving)
+          and arriving.get(hop.transformation.to) is some(listed)
+          and listed.has(Published { from: hop.from, transformation: hop.transformation })
+      }
+    }
+  }
 }

@@ -115,3 +115,22 @@ pub spec fn ranks_before(a: Hop, b: Hop) -> Bool {
   other_unused_mm = y.backward_accuracy_mm else return true
   unused_mm < other_unused_mm
 }
+
+// One hop is the other's transformation, run the other way.
+pub spec fn undoes(back: Hop, hop: Hop) -> Bool {
+  back.transformation.code == hop.transformation.code
+    and back.transformation.area == hop.transformation.area
+    and back.from == hop.transformation.to
+    and back.transformation.to == hop.from
+    and back.is_backward != hop.is_backward
+    and hop.transformation.backward_accuracy_mm == back.transformation.accuracy_mm
+    and back.transformation.backward_accuracy_mm == hop.transformation.accuracy_mm
+}
+
+// The first hop home undoes the last hop out, and so on.
+pub spec fn retraces(home: [Hop], outward: [Hop]) -> Bool {
+  home.size == outward.size
+    and every i in 0..home.size { undoes(home[i], outward[outward.size - 1 - i]) }
+}
+
+pub spec fn is_one_way(hop: Hop) -> Bool { hop.transformation.backward_accuracy_mm is none }

@@ -10,6 +10,8 @@ const nearby = Area { south: 0, north: 10, west: 0, east: 10 }
 fn plan_line(backward_accuracy_mm: Millimetres?) -> Chain {
   datum_chain.plan("0", "{hop_count}", point, system => {
     number = system.to_int() else return []
+    if number >= hop_count { return [] }
+
     to = "{number + 1}"
     [Transformation { code: "t{number}", to, accuracy_mm: 1, area: nearby, backward_accuracy_mm }]
   })
