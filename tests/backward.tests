@@ -4,14 +4,12 @@ import datum_chain {
   Area, Chain, Hop, Millimetres, NoChain, OneWay, Point, Published, Transformation,
 }
 import ./catalogues {
-  arriving, failure_both_ways, further_north, here, hop, leaving, plan_both_ways, plan_in, shown,
-  with_backward,
+  arriving, europe, failure_both_ways, further_north, here, hop, leaving, paris, plan_both_ways,
+  plan_in, shown, with_backward,
 }
 
 const britain = Area { south: 49_000_000, north: 61_000_000, west: -9_000_000, east: 2_000_000 }
-const europe = Area { south: 34_000_000, north: 72_000_000, west: -11_000_000, east: 32_000_000 }
 const london = Point { latitude: 51_500_000, longitude: -120_000 }
-const paris = Point { latitude: 48_850_000, longitude: 2_350_000 }
 
 const datums: List<Hop> = [
   with_backward(hop("ostn15", "OSGB36", "ETRS89", 30, britain), 40),

@@ -6,6 +6,15 @@ pub const here = Point { latitude: 5, longitude: 5 }
 pub const nearby = Area { south: 0, north: 10, west: 0, east: 10 }
 pub const further_north = Area { south: 6, north: 10, west: 0, east: 10 }
 
+pub const europe = Area {
+  south: 34_000_000,
+  north: 72_000_000,
+  west: -11_000_000,
+  east: 32_000_000,
+}
+
+pub const paris = Point { latitude: 48_850_000, longitude: 2_350_000 }
+
 pub fn hop(code: Str, from: Str, to: Str, accuracy_mm: Millimetres, area: Area = nearby) -> Hop {
   Hop { from, transformation: Transformation { code, to, accuracy_mm, area } }
 }
@@ -13,6 +22,16 @@ pub fn hop(code: Str, from: Str, to: Str, accuracy_mm: Millimetres, area: Area =
 // The same entry, with that accuracy when it's run backward.
 pub fn with_backward(entry: Hop, backward_accuracy_mm: Millimetres?) -> Hop {
   Hop { ..entry, transformation: Transformation { ..entry.transformation, backward_accuracy_mm } }
+}
+
+pub fn in_europe(
+  code: Str,
+  from: Str,
+  to: Str,
+  forward_mm: Millimetres,
+  backward_mm: Millimetres?,
+) -> Hop {
+  with_backward(hop(code, from, to, forward_mm, europe), backward_mm)
 }
 
 pub fn leaving(catalogue: [Hop], system: Str) -> List<Transformation> {

@@ -1,25 +1,20 @@
 // Retracing a chain for the way home.
 
-import datum_chain {
-  Area, Chain, Hop, Millimetres, NoWayHome, OneWay, Point, Published, Transformation, retrace,
+import datum_chain { Chain, Hop, NoWayHome, OneWay, Point, Published, Transformation, retrace }
+import ./catalogues {
+  arriving, codes, in_europe, leaving, plan_both_ways, plan_in, shown, with_backward,
 }
-import ./catalogues { arriving, codes, hop, leaving, plan_both_ways, plan_in, shown, with_backward }
 
-const europe = Area { south: 34_000_000, north: 72_000_000, west: -11_000_000, east: 32_000_000 }
 const norfolk = Point { latitude: 53_000_000, longitude: 1_000_000 }
-
-fn entry(code: Str, from: Str, to: Str, forward_mm: Millimetres, backward_mm: Millimetres?) -> Hop {
-  with_backward(hop(code, from, to, forward_mm, europe), backward_mm)
-}
 
 fn planned(catalogue: [Hop], source: Str, target: Str) -> Chain {
   plan_both_ways(catalogue, source, target, norfolk)
 }
 
 const datums: List<Hop> = [
-  entry("ostn15", "OSGB36", "ETRS89", 30, 40),
-  entry("null", "ETRS89", "WGS84", 1000, 1000),
-  entry("sea", "ED50", "ETRS89", 1000, 1500),
+  in_europe("ostn15", "OSGB36", "ETRS89", 30, 40),
+  in_europe("null", "ETRS89", "WGS84", 1000, 1000),
+  in_europe("sea", "ED50", "ETRS89", 1000, 1500),
 ]
 
 test "forward hops go home backward, whether they were planned with one lookup or two" {
@@ -43,7 +38,7 @@ test "a backward hop goes home forward, and the way home retraces to the first c
   expect shown(home)
     == "OSGB36 -> ETRS89 by ostn15 (30 mm), ETRS89 -> ED50 by sea reversed (1500 mm)"
   expect home.hops
-    == [datums[0], Hop { ..entry("sea", "ETRS89", "ED50", 1500, 1000), is_backward: true }]
+    == [datums[0], Hop { ..in_europe("sea", "ETRS89", "ED50", 1500, 1000), is_backward: true }]
   expect retrace(home) == outward
 }
 
@@ -54,7 +49,7 @@ test "a chain with no hops retraces to itself" {
 }
 
 test "the way home keeps its transformation, though planning finds a more accurate one" {
-  catalogue = [entry("grid", "A", "B", 200, 900), entry("shift", "A", "B", 500, 500)]
+  catalogue = [in_europe("grid", "A", "B", 200, 900), in_europe("shift", "A", "B", 500, 500)]
   outward = planned(catalogue, "A", "B")
   expect codes(outward) == "grid"
   expect shown(retrace(outward)) == "B -> A by grid reversed (900 mm)"
@@ -63,10 +58,10 @@ test "the way home keeps its transformation, though planning finds a more accura
 
 test "the way home keeps its transformations, though planning breaks the tie the other way" {
   catalogue = [
-    entry("a", "A", "C", 5, 5),
-    entry("z", "C", "B", 5, 5),
-    entry("y", "A", "D", 5, 5),
-    entry("b", "D", "B", 5, 5),
+    in_europe("a", "A", "C", 5, 5),
+    in_europe("z", "C", "B", 5, 5),
+    in_europe("y", "A", "D", 5, 5),
+    in_europe("b", "D", "B", 5, 5),
   ]
 
   outward = planned(catalogue, "A", "B")
@@ -82,9 +77,9 @@ test "the way home keeps its transformations, though planning breaks the tie the
 test "the way home's accuracy is exact, even if it's too large for an Int" {
   worst_mm = 9_223_372_036_854_775_807
   catalogue = [
-    entry("p", "A", "B", 1, worst_mm),
-    entry("q", "B", "C", 1, worst_mm),
-    entry("r", "C", "D", 1, worst_mm),
+    in_europe("p", "A", "B", 1, worst_mm),
+    in_europe("q", "B", "C", 1, worst_mm),
+    in_europe("r", "C", "D", 1, worst_mm),
   ]
 
   outward = planned(catalogue, "A", "D")
@@ -97,7 +92,7 @@ test "the way home's accuracy is exact, even if it's too large for an Int" {
 }
 
 test "a one-way transformation is never run backward, nor left for another way home" {
-  mean = entry("mean", "ED50", "ETRS89", 900, none)
+  mean = in_europe("mean", "ED50", "ETRS89", 900, none)
   catalogue = datums + [mean]
   outward = planned(catalogue, "ED50", "OSGB36")
   expect codes(outward) == "mean ostn15"
@@ -114,7 +109,7 @@ test "a one-way transformation is never run backward, nor left for another way h
 
 test "the failure holds every one-way transformation, last first, and its message shows ten" {
   (count, ending) = each((10, ""), (11, "; and 1 more"), (25, "; and 15 more"))
-  catalogue = List.filled_by(count, i => entry("t{i}", "{i}", "{i + 1}", 1, none))
+  catalogue = List.filled_by(count, i => in_europe("t{i}", "{i}", "{i + 1}", 1, none))
   reasons = List
     .filled_by(count, i => {
       "; rejected {i + 1} -> {i} by t{i} reversed: it can't be run backward"
@@ -138,8 +133,8 @@ fn planned_from(first: Hop, second: Hop, source: Str, target: Str) -> Chain {
 }
 
 test "if the lookups disagree, a hop goes home by the entry that it was planned from" {
-  first = entry("t", "A", "B", 1, 2)
-  second = entry("t", "A", "B", 3, 4)
+  first = in_europe("t", "A", "B", 1, 2)
+  second = in_europe("t", "A", "B", 3, 4)
   expect shown(retrace(planned_from(first, second, "A", "B"))) == "B -> A by t reversed (2 mm)"
   expect shown(retrace(planned_from(first, second, "B", "A"))) == "A -> B by t (3 mm)"
   expect retrace(planned_from(with_backward(first, none), second, "A", "B")) fails NoWayHome { .. }
