@@ -1,7 +1,10 @@
 // How the planner uses the caller's lookups.
 
-import datum_chain { Hop, NoChain, Published, Transformation }
-import ./catalogues { codes, further_north, here, hop, leaving }
+import datum_chain { Hop, NoChain, NoLookup, Published, Transformation }
+import ./catalogues {
+  arriving, codes, further_north, here, hop, in_europe, leaving, paris, plan_both_ways, plan_in,
+  shown,
+}
 
 // A catalogue that's kept outside the program.
 port Registry {
@@ -110,4 +113,33 @@ test "so is a second lookup's, and nothing more is asked" {
   expect datum_chain.plan("A", "Z", here, look_up, _ => fail problem) fails NoChain(got)
     and got == problem
   expect systems_asked_about() == "A"
+}
+
+const shortcut: List<Hop> = [
+  in_europe("ac", "A", "C", 900, 900),
+  in_europe("ba", "B", "A", 1, 1),
+  in_europe("cb", "C", "B", 1, 1),
+]
+
+test "a second lookup that fails is never taken for one that was left out" {
+  expect shown(plan_both_ways(shortcut, "A", "C", paris))
+    == "A -> B by ba reversed (1 mm), B -> C by cb reversed (1 mm)"
+  expect shown(plan_in(shortcut, "A", "C", paris)) == "A -> C by ac (900 mm)"
+
+  failing = each("B", "A", "A B C").words().list()
+  _ = datum_chain.plan(
+    "A",
+    "C",
+    paris,
+    system => leaving(shortcut, system),
+    system => {
+      if failing.has(system) { fail NoLookup {} }
+      arriving(shortcut, system)
+    },
+  ) catch problem {
+    expect problem is not NoChain(_)
+    return
+  }
+
+  panic("got a chain, though the second lookup failed")
 }
