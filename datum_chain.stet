@@ -300,7 +300,7 @@ fn ask_second<E>(
   system: Str,
   arriving: fn(Str) -> List<Published> fails NoLookup | E,
 ) -> List<Published>? fails E {
-  claim succeeds == (arriving(system) succeeds or arriving(system) fails NoLookup(_))
+  claim succeeds == (arriving(system) succeeds)
 
   arriving(system) catch NoLookup(_) { return none }
 }
