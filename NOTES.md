@@ -1,10 +1,11 @@
 # Notes
 
 ## Open questions
-- **What if a chain that's retraced has a one-way transformation?** The ticket gives a way home for
-  any planned chain, but running that one backward is against rule 8, and going round it is against
-  rule 9. So retracing fails with `NoWayHome`, which names the one-way transformations. The caller
-  can still plan the return, knowing that the point may not come back to where it started.
+- **Should a lookup's own `NoChain` still reach the caller unwrapped?** A lookup that plans for itself,
+  and doesn't catch `NoChain`, fails with it. Planning then stops with that failure, as with any other,
+  so the caller sees a "no chain" after a lookup has failed, which rule 11 could be read to forbid. It's
+  kept, since it's the lookup's failure and not the planner's answer, and wrapping it in a new type
+  would stop calls with one lookup from building. It names the lookup's source and target.
 
 ## Rules that must always hold
 They all hold whether or not hops may run backward, and for a way home as for a planned chain.
@@ -22,6 +23,8 @@ They all hold whether or not hops may run backward, and for a way home as for a 
    as backward exactly when it is.
 9. The way home uses the very transformations that took my point out, and no others.
 10. Retracing the way home gives me my first chain again, exactly.
+11. I never get a chain, or "no chain", once a lookup has failed. A lookup that I pass is never taken
+    for one that I left out.
 
 ## Other rules
 ### The catalogue
@@ -75,6 +78,7 @@ They all hold whether or not hops may run backward, and for a way home as for a 
 ### The way home
 - It has the chain's transformations in the opposite order, each run the other way, even where
   planning the return would find a more accurate chain. A chain with no hops retraces to itself.
+- A chain with a one-way transformation has no way home.
 - Each hop goes home by the entry that it was planned from. That entry alone says whether it can, and
   how accurately, whatever the other lookup or another entry with the same code says.
 - `NoWayHome` has every one-way transformation of the chain, in the order that the way home would meet

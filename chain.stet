@@ -19,10 +19,6 @@ pub data Transformation {
 // under the system that they arrive at.
 pub data Published { from: Text, transformation: Transformation }
 
-// How the default for the second lookup answers, so that the planner can tell it from one that
-// lists nothing. `plan` never fails with it.
-pub data NoLookup {}
-
 // A hop is given as it's travelled. So a backward one keeps the published code and area, but has
 // the two systems swapped, and the two accuracies.
 pub data Hop { from: Text, transformation: Transformation, is_backward: Bool = false }

@@ -27,25 +27,46 @@ pub type Rejection = chain.Rejection
 pub type OneWay = chain.OneWay
 pub type NoChain = chain.NoChain
 pub type NoWayHome = chain.NoWayHome
-pub type NoLookup = chain.NoLookup
 
-// Returns the chain from `source` to `target` with the smallest summed error, then the fewest hops,
-// and then the fewest backward ones, among those whose every hop's area of use includes the point.
-// If there is none, it fails with a NoChain, which says which hops were rejected and why.
+// Returns the chain from `source` to `target` with the smallest summed error, and then the fewest
+// hops, among those whose every hop's area of use includes the point. If there is none, it fails
+// with a NoChain, which says which hops were rejected and why.
 //
-// `leaving` lists the transformations that leave a system, and `arriving` those that arrive at one.
-// Backward hops come only from `arriving`, so if it's left out, there are none. With both, the
-// failure also says whether the catalogue knows the target at all.
+// `leaving` lists the transformations that leave a system. None of them is run backward.
 //
-// Each lookup is asked about each system at most once, and if it fails, so does this call, with the
-// same failure. So a lookup that calls `plan` itself has to catch that call's NoChain, or it will
-// pass for this one's.
+// The lookup is asked about each system at most once, and if it fails, so does this call, with the
+// same failure. So a lookup that plans for itself has to catch that call's NoChain, or it will pass
+// for this one's.
 pub fn plan<E>(
   source: Str,
   target: Str,
   point: Point,
   leaving: readonly fn(Str) -> List<Transformation> fails E,
-  arriving: readonly fn(Str) -> List<Published> fails NoLookup | E = no_lookup,
+) -> Chain fails NoChain | E {
+  best_chain(source, target, point, leaving, _ => [], has_second_lookup: false)
+}
+
+// Like `plan`, but it may also run backward the transformations that `arriving` lists, which are
+// those that arrive at a system. A tie goes to the chain with fewer backward hops, and a NoChain
+// also says whether the catalogue knows the target at all.
+pub fn plan_both_ways<E>(
+  source: Str,
+  target: Str,
+  point: Point,
+  leaving: readonly fn(Str) -> List<Transformation> fails E,
+  arriving: readonly fn(Str) -> List<Published> fails E,
+) -> Chain fails NoChain | E {
+  best_chain(source, target, point, leaving, arriving, has_second_lookup: true)
+}
+
+// Does the work of both. If the caller has no second lookup, `arriving` lists nothing.
+fn best_chain<E>(
+  source: Str,
+  target: Str,
+  point: Point,
+  leaving: readonly fn(Str) -> List<Transformation> fails E,
+  arriving: readonly fn(Str) -> List<Published> fails E,
+  has_second_lookup: Bool,
 ) -> Chain fails NoChain | E {
   claim if succeeds {
     every hop in result.hops { suits(hop, point) }
@@ -144,19 +165,14 @@ pub fn plan<E>(
     }
   }
 
-  // Only a second lookup can show that the target is unknown. `no_lookup` fails for every system.
+  // Only a second lookup can show that the target is unknown.
   claim if fails NoChain(problem) {
-    if problem.is_target_unknown { leaving(target) returns [] and arriving(target) returns [] }
-  }
-
-  claim if fails NoChain(problem) {
-    if every system: Text { not (arriving(system) fails NoLookup(_)) } {
-      problem.is_target_unknown
-        == (leaving(target) returns []
-          and arriving(target) returns []
-          and (every rejection in problem.rejected { rejection.hop.transformation.to != target })
-          and every one_way in problem.one_way { one_way.published.from != target })
-    }
+    problem.is_target_unknown
+      == (has_second_lookup
+        and leaving(target) returns []
+        and arriving(target) returns []
+        and (every rejection in problem.rejected { rejection.hop.transformation.to != target })
+        and every one_way in problem.one_way { one_way.published.from != target })
   }
 
   claim before ask(system, _) { ask(system) never called }
@@ -204,8 +220,7 @@ pub fn plan<E>(
     }
 
     search.expand(ask(search.current, leaving))
-    second_answer = ask_second(search.current, arriving)
-    if second_answer is some(listed) { search.expand_backward(listed) }
+    search.expand_backward(ask_second(search.current, arriving))
     if not search.advance() {
       prove every end: Text {
         every hops: List<Hop> {
@@ -228,11 +243,11 @@ pub fn plan<E>(
       var problem = NoChain { source, target, rejected: search.rejected, one_way }
 
       // The first lookup alone can't tell a mistyped target from one that nothing leaves.
-      if second_answer is not none {
+      if has_second_lookup {
         from_target = ask(target, leaving)
         to_target = ask_second(target, arriving)
         problem.is_target_unknown =
-          from_target.is_empty() and to_target is some([]) and not problem.reports_hop_to_target()
+          from_target.is_empty() and to_target.is_empty() and not problem.reports_hop_to_target()
       }
 
       fail problem
@@ -246,8 +261,8 @@ pub fn plan<E>(
   search.chain()
 }
 
-// Returns the way home for a chain that `plan` or this function gave: the same transformations in
-// the opposite order, each run the other way. Planning the return may give others instead.
+// Returns the way home for a chain that was planned or retraced: the same transformations in the
+// opposite order, each run the other way. Planning the return may give others instead.
 //
 // If any of them is one-way, it fails with a NoWayHome, which says which.
 pub fn retrace(outward: Chain) -> Chain fails NoWayHome {
@@ -281,26 +296,21 @@ pub fn retrace(outward: Chain) -> Chain fails NoWayHome {
   Chain { hops, accuracy_mm }
 }
 
-// Stands in for a second lookup that's left out. It's public only because a default has to be.
-pub fn no_lookup(_system: Str) -> List<Published> fails NoLookup { fail NoLookup {} }
-
 // Every call of the first lookup goes through here, since a claim can count a named function's
 // calls, but not a parameter's.
 fn ask<E>(system: Str, leaving: fn(Str) -> List<Transformation> fails E) -> List<Transformation>
     fails E {
-  // `plan`'s claims wouldn't see a failure that was hidden here. The prover calls this claim empty
-  // where the lookup can't fail, but proved.stet's can.
+  // `best_chain`'s claims wouldn't see a failure that was hidden here. The prover calls this claim
+  // empty where the lookup can't fail, but proved.stet's can.
   claim succeeds == (leaving(system) succeeds)
 
   leaving(system)
 }
 
-// The same for the second lookup. Returns none if the caller passed none.
-fn ask_second<E>(
-  system: Str,
-  arriving: fn(Str) -> List<Published> fails NoLookup | E,
-) -> List<Published>? fails E {
+// The same for the second lookup.
+fn ask_second<E>(system: Str, arriving: fn(Str) -> List<Published> fails E) -> List<Published>
+    fails E {
   claim succeeds == (arriving(system) succeeds)
 
-  arriving(system) catch NoLookup(_) { return none }
+  arriving(system)
 }

@@ -1,7 +1,7 @@
-// `plan` is proved for the lookups that this package passes it. These stand for all that give the
+// Planning is proved for the lookups that this package passes it. These stand for all that give the
 // same answer each time: they read any catalogue, needn't agree, and may fail for any system.
 
-import ./datum_chain { Chain, Hop, NoChain, NoLookup, Point, Published, Transformation, retrace }
+import ./datum_chain { Chain, Hop, NoChain, Point, Published, Transformation, retrace }
 import ./rules {
   connects, is_no_worse, is_route, is_tie, never_revisits, suits, summed_error, undoes_one_of,
   wins_tie,
@@ -22,8 +22,8 @@ fn Catalogue.look_up(self, system: Str) -> List<Transformation> fails Unreadable
   @leaving.get(system) else []
 }
 
-fn Catalogue.look_up_arrivals(self, system: Str) -> List<Published> fails NoLookup | Unreadable {
-  arriving = @arriving else fail NoLookup {}
+fn Catalogue.look_up_arrivals(self, system: Str) -> List<Published> fails Unreadable {
+  arriving = @arriving else return []
   if @unreadable_arrivals.has(system) { fail Unreadable { system } }
   arriving.get(system) else []
 }
@@ -72,7 +72,7 @@ pub fn plan_in(catalogue: Catalogue, source: Str, target: Str, point: Point) -> 
 
   claim never panics
 
-  // The rest put what `plan` claims of a lookup in terms of the catalogue.
+  // The rest put what `best_chain` claims of a lookup in terms of the catalogue.
   claim if succeeds { result.accuracy_mm == summed_error(result.hops) }
   claim if succeeds { catalogue.has_route(result.hops, source, target, point) }
   claim every other: List<Hop> {
@@ -94,7 +94,11 @@ pub fn plan_in(catalogue: Catalogue, source: Str, target: Str, point: Point) -> 
     )
   }
 
-  datum_chain.plan(
+  if catalogue.arriving is none {
+    return datum_chain.plan(source, target, point, system => catalogue.look_up(system))
+  }
+
+  datum_chain.plan_both_ways(
     source,
     target,
     point,

@@ -1,13 +1,13 @@
 // The words that the planner's claims are written in. None of this is compiled.
 
 import ./area { Point }
-import ./chain { Hop, NoLookup, Published, Transformation }
+import ./chain { Hop, Published, Transformation }
 
 // The lookup for the hop's direction lists it under the system where it starts.
 pub spec fn is_listed<E>(
   hop: Hop,
   leaving: readonly fn(Str) -> List<Transformation> fails E,
-  arriving: readonly fn(Str) -> List<Published> fails NoLookup | E,
+  arriving: readonly fn(Str) -> List<Published> fails E,
 ) -> Bool {
   if hop.is_backward {
     arriving(hop.from) returns listed and undoes_one_of(hop, listed)
@@ -42,7 +42,7 @@ pub spec fn is_one_way_for(published: Published, point: Point) -> Bool {
 // The second lookup lists it under the system where it arrives.
 pub spec fn is_listed_arriving<E>(
   published: Published,
-  arriving: readonly fn(Str) -> List<Published> fails NoLookup | E,
+  arriving: readonly fn(Str) -> List<Published> fails E,
 ) -> Bool {
   arriving(published.transformation.to) returns listed and listed.has(published)
 }
@@ -75,7 +75,7 @@ pub spec fn is_route<E>(
   target: Str,
   point: Point,
   leaving: readonly fn(Str) -> List<Transformation> fails E,
-  arriving: readonly fn(Str) -> List<Published> fails NoLookup | E,
+  arriving: readonly fn(Str) -> List<Published> fails E,
 ) -> Bool {
   connects(hops, source, target)
     and every hop in hops { suits(hop, point) and is_listed(hop, leaving, arriving) }

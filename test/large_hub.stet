@@ -32,12 +32,12 @@ fn arriving(system: Str) -> List<Published> {
 }
 
 fn main() {
-  chain = datum_chain.plan("2", "999996", point, leaving, arriving)
+  chain = datum_chain.plan_both_ways("2", "999996", point, leaving, arriving)
   if chain.accuracy_mm != 30 or chain.hops.size != 2 {
     panic("got {chain.hops.size} hops and {chain.accuracy_mm} mm")
   }
 
-  _ = datum_chain.plan("hub", "999998", point, leaving, arriving) catch e {
+  _ = datum_chain.plan_both_ways("hub", "999998", point, leaving, arriving) catch e {
     if e.rejected.size != spoke_count / 3 or e.one_way.size != spoke_count / 3 {
       panic("got {e.rejected.size} rejected hops and {e.one_way.size} one-way")
     }

@@ -31,9 +31,10 @@ MemoryRegistry is Registry {
 fn main() {
   var catalogue = Map<Text, List<$entry>>()
   catalogue["A"] = []
+  point = Point { latitude: 0, longitude: 0 }
   io.make_folders("catalogue")
   with Registry = MemoryRegistry { systems: Set() } {
-    _ = datum_chain.plan("A", "B", Point { latitude: 0, longitude: 0 }, $earlier_lookup system => {
+    _ = datum_chain.$plan("A", "B", point, $earlier_lookup system => {
       $1
       catalogue.get(system) else []
     })
@@ -73,8 +74,8 @@ check_lookups() {
   expect_refused 'Registry.forget(system)' effect-not-allowed
 }
 
-earlier_lookup='' entry=Transformation
+plan=plan earlier_lookup='' entry=Transformation
 check_lookups
 
-earlier_lookup='_ => [],' entry=Published
+plan=plan_both_ways earlier_lookup='_ => [],' entry=Published
 check_lookups

@@ -141,7 +141,7 @@ test "a target is known if either lookup lists anything for it" {
 
 test "a target is known if a reported hop ends there, though neither lookup lists anything" {
   forward = [hop("az", "A", "Z", 1, further_north)]
-  expect datum_chain.plan(
+  expect datum_chain.plan_both_ways(
     "A",
     "Z",
     here,
@@ -150,7 +150,7 @@ test "a target is known if a reported hop ends there, though neither lookup list
   ) fails NoChain { is_target_unknown: false, .. }
 
   backward = [each(hop("za", "Z", "A", 1), with_backward(hop("za", "Z", "A", 1, further_north), 1))]
-  expect datum_chain.plan(
+  expect datum_chain.plan_both_ways(
     "A",
     "Z",
     here,
@@ -210,7 +210,7 @@ test "a chain goes into a hub and back out of it" {
 data Down { system: Text }
 
 fn plan_with_hub_down(source: Str, target: Str) -> Chain {
-  datum_chain.plan(
+  datum_chain.plan_both_ways(
     source,
     target,
     london,
@@ -228,7 +228,7 @@ test "the second lookup's failure reaches the caller, unless the chain is found 
 }
 
 test "an entry that's listed under a system where it doesn't arrive gives no hop" {
-  expect datum_chain.plan(
+  expect datum_chain.plan_both_ways(
     "ED50",
     "OSGB36",
     each(london, paris),

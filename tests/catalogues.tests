@@ -49,7 +49,7 @@ pub fn arriving(catalogue: [Hop], system: Str) -> List<Published> {
 }
 
 pub fn plan_both_ways(catalogue: [Hop], source: Str, target: Str, point: Point = here) -> Chain {
-  datum_chain.plan(
+  datum_chain.plan_both_ways(
     source,
     target,
     point,

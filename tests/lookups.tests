@@ -1,6 +1,6 @@
 // How the planner uses the caller's lookups.
 
-import datum_chain { Hop, NoChain, NoLookup, Published, Transformation }
+import datum_chain { Chain, Hop, NoChain, Published, Transformation }
 import ./catalogues {
   arriving, codes, further_north, here, hop, in_europe, leaving, paris, plan_both_ways, plan_in,
   shown,
@@ -50,7 +50,7 @@ test "with no chain, it asks once about each system that the point can get to" {
 
 test "it asks nothing if the source is the target" {
   _ = datum_chain.plan("A", "A", here, look_up)
-  _ = datum_chain.plan("A", "A", here, look_up, look_up_arrivals)
+  _ = datum_chain.plan_both_ways("A", "A", here, look_up, look_up_arrivals)
   expect Registry.list never called
 }
 
@@ -78,24 +78,24 @@ fn look_up_arrivals(system: Str) -> List<Published> {
 }
 
 test "each system is asked about once by each lookup, the first before the second" {
-  expect codes(datum_chain.plan("A", "Z", here, look_up, look_up_arrivals)) == "ab bc cz"
+  expect codes(datum_chain.plan_both_ways("A", "Z", here, look_up, look_up_arrivals)) == "ab bc cz"
   expect systems_asked_about() == "A to-A B to-B C to-C"
 }
 
 test "with no chain, both are lastly asked about the target, whatever the first one lists" {
-  expect datum_chain.plan("C", "A", here, look_up, look_up_arrivals) fails NoChain { .. }
+  expect datum_chain.plan_both_ways("C", "A", here, look_up, look_up_arrivals) fails NoChain { .. }
   expect systems_asked_about() == "C to-C Z to-Z A to-A"
 }
 
 data Forbidden { system: Text }
 
 test "the two lookups can fail in different ways" {
-  expect datum_chain.plan("A", "Z", here, look_up, system => fail Forbidden {
+  expect datum_chain.plan_both_ways("A", "Z", here, look_up, system => fail Forbidden {
     system,
   }) fails Forbidden { system: "A" }
 
   Registry.list.answer_next(:down)
-  expect datum_chain.plan("A", "Z", here, look_up, system => fail Forbidden {
+  expect datum_chain.plan_both_ways("A", "Z", here, look_up, system => fail Forbidden {
     system,
   }) fails RegistryDown { system: "A" }
 }
@@ -110,7 +110,7 @@ test "a NoChain from a lookup that plans for itself is passed on, like any other
 
 test "so is a second lookup's, and nothing more is asked" {
   problem = NoChain { source: "X", target: "Y", rejected: [] }
-  expect datum_chain.plan("A", "Z", here, look_up, _ => fail problem) fails NoChain(got)
+  expect datum_chain.plan_both_ways("A", "Z", here, look_up, _ => fail problem) fails NoChain(got)
     and got == problem
   expect systems_asked_about() == "A"
 }
@@ -121,25 +121,25 @@ const shortcut: List<Hop> = [
   in_europe("cb", "C", "B", 1, 1),
 ]
 
-test "a second lookup that fails is never taken for one that was left out" {
-  expect shown(plan_both_ways(shortcut, "A", "C", paris))
-    == "A -> B by ba reversed (1 mm), B -> C by cb reversed (1 mm)"
-  expect shown(plan_in(shortcut, "A", "C", paris)) == "A -> C by ac (900 mm)"
-
-  failing = each("B", "A", "A B C").words().list()
-  _ = datum_chain.plan(
+// The second lookup fails for each system whose letter is in `failing`.
+fn plan_shortcut(failing: Str) -> Chain {
+  datum_chain.plan_both_ways(
     "A",
     "C",
     paris,
     system => leaving(shortcut, system),
     system => {
-      if failing.has(system) { fail NoLookup {} }
+      if failing.contains(system) { fail Forbidden { system } }
       arriving(shortcut, system)
     },
-  ) catch problem {
-    expect problem is not NoChain(_)
-    return
-  }
+  )
+}
 
-  panic("got a chain, though the second lookup failed")
+test "a second lookup that fails is never taken for one that was left out" {
+  expect shown(plan_both_ways(shortcut, "A", "C", paris))
+    == "A -> B by ba reversed (1 mm), B -> C by cb reversed (1 mm)"
+  expect shown(plan_in(shortcut, "A", "C", paris)) == "A -> C by ac (900 mm)"
+
+  (failing, first) = each(("B", "B"), ("A", "A"), ("ABC", "A"))
+  expect plan_shortcut(failing) fails Forbidden { system } and system == first
 }

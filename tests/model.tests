@@ -156,7 +156,7 @@ fn Request.plan(self) -> Chain {
   second_catalogue = @second_catalogue
     else return datum_chain.plan(@source, @target, @point, system => @leaving(system))
 
-  datum_chain.plan(
+  datum_chain.plan_both_ways(
     @source,
     @target,
     @point,

@@ -123,7 +123,7 @@ test "the failure holds every one-way transformation, last first, and its messag
 
 // The two lookups each list one version of a transformation.
 fn planned_from(first: Hop, second: Hop, source: Str, target: Str) -> Chain {
-  datum_chain.plan(
+  datum_chain.plan_both_ways(
     source,
     target,
     norfolk,
