@@ -1,0 +1,67 @@
+// A second lookup that lists an entry under a system where it doesn't arrive.
+
+import datum_chain { Area, Chain, Hop }
+import ./catalogues { arriving, hop, in_europe, leaving, paris, shown }
+
+const datums: List<Hop> = [
+  in_europe("ostn15", "OSGB36", "ETRS89", 30, 40),
+  in_europe("rough", "ETRS89", "OSGB36", 5000, 5000),
+]
+
+fn plan_ignoring_case(source: Str, target: Str) -> Chain {
+  datum_chain.plan_both_ways(
+    source,
+    target,
+    paris,
+    system => leaving(datums, system.upper_ascii()),
+    system => arriving(datums, system.upper_ascii()),
+  )
+}
+
+test "lookups that ignore case do no harm if the codes are exact" {
+  expect shown(plan_ignoring_case("ETRS89", "OSGB36"))
+    == "ETRS89 -> OSGB36 by ostn15 reversed (40 mm)"
+}
+
+test "a source in the wrong case fails, and doesn't get a worse chain" {
+  expect plan_ignoring_case("etrs89", "OSGB36") fails problem
+    and "{problem}" == "the second lookup lists ostn15 under etrs89, but it arrives at ETRS89"
+}
+
+test "one system in two cases fails, and isn't a trip out and back or a lack of a chain" {
+  (source, target) = each(("osgb36", "OSGB36"), ("ETRS89", "osgb36"))
+  expect plan_ignoring_case(source, target) fails problem
+    and "{problem}" == "the second lookup lists rough under osgb36, but it arrives at OSGB36"
+}
+
+test "one lookup alone can't show a code in the wrong case" {
+  chain =
+    datum_chain.plan("etrs89", "OSGB36", paris, system => leaving(datums, system.upper_ascii()))
+  expect shown(chain) == "etrs89 -> OSGB36 by rough (5000 mm)"
+}
+
+const line: List<Hop> = [in_europe("p", "A", "B", 1, 1), in_europe("q", "B", "C", 1, 1)]
+
+const strays: List<Hop> = [
+  hop("x", "C", "D", 1, Area { south: 0, north: 1_000_000, west: 0, east: 1_000_000 }),
+  in_europe("y", "C", "D", 1, 1),
+]
+
+fn plan_with_strays_under_b(target: Str) -> Chain {
+  datum_chain.plan_both_ways(
+    "A",
+    target,
+    paris,
+    system => leaving(line, system),
+    system => arriving(line, system) + if system == "B" { arriving(strays, "D") } else { [] },
+  )
+}
+
+test "the first misfiled entry is named, even if it's one-way and excludes the point" {
+  expect plan_with_strays_under_b("C") fails problem
+    and "{problem}" == "the second lookup lists x under B, but it arrives at D"
+}
+
+test "a misfiled entry does no harm under a system that isn't asked about" {
+  expect shown(plan_with_strays_under_b("B")) == "A -> B by p (1 mm)"
+}
