@@ -181,6 +181,13 @@ fn best_chain<E>(
   // A lookup's failure is never passed off as a worse chain, or as there being none.
   claim if succeeds or fails NoChain(_) { ask never failed and ask_second never failed }
 
+  // Nor is an entry that the second lookup lists under a system where it doesn't arrive.
+  claim if succeeds or fails NoChain(_) {
+    every ask_second(system, _) returned listed {
+      every published in listed { published.transformation.to == system }
+    }
+  }
+
   var search = Search.new(source, point)
   while search.current != target {
     invariant search.is_sound() and search.source == source and search.point == point
