@@ -23,17 +23,17 @@ They all hold whether or not hops may run backward, and for a way home as for a 
    as backward exactly when it is.
 9. The way home uses the very transformations that took my point out, and no others.
 10. Retracing the way home gives me my first chain again, exactly.
-11. I never get a chain, or "no chain", once a lookup has failed. A lookup that I pass is never taken
-    for one that I left out.
+11. I never get a chain, or "no chain", once a lookup has failed, or the second has given a misfiled
+    entry. A lookup that I pass is never taken for one that I left out.
 
 ## Other rules
 ### The catalogue
-- Systems' codes are compared exactly, so "EPSG:4326" and "epsg:4326" are different systems.
 - The caller supplies a figure for an unknown accuracy. A 0 counts as exact.
 - In planning, forward hops come only from the first lookup, and backward hops only from the second,
   even if the two disagree. A transformation's area of use is the same both ways.
-- If the second lookup lists an entry under a system where it doesn't arrive, the entry is neither
-  used nor reported. It still counts as the lookup listing something for the target.
+- An entry is misfiled if the second lookup lists it under a system where it doesn't arrive. Planning
+  fails at the first one in an answer, and asks nothing more, even if the entry is one-way or excludes
+  the point, or the answer is to the last question, about the target.
 - Systems are asked about in the order of their best chains. If two are reached with the same error,
   hops and backward hops, by the same code from the same system, the lower one comes first.
 - Each lookup is asked about a system at most once, the first before the second.

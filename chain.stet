@@ -50,6 +50,9 @@ pub data NoChain {
   is_target_unknown: Bool = false,
 }
 
+// The second lookup listed this entry under `system`, though it arrives somewhere else.
+pub data Misfiled { system: Text, published: Published }
+
 // A chain can't be retraced, because of these transformations. They're in the order that the way
 // home would meet them.
 pub data NoWayHome { one_way: List<OneWay> }
@@ -132,6 +135,13 @@ fn NoChain.reasons(self, is_wanted: fn(Str) -> Bool) -> List<Text> {
   }
 
   reasons
+}
+
+pub Misfiled is Shown {
+  fn text(self) -> Text {
+    Transformation { code, to, .. } = @published.transformation
+    "the second lookup lists {code} under {@system}, but it arrives at {to}"
+  }
 }
 
 pub NoWayHome is Shown {

@@ -6,8 +6,8 @@ pub module
 import ./area
 import ./chain
 import ./rules {
-  connects, is_listed, is_listed_arriving, is_one_way, is_one_way_for, is_no_worse, is_route,
-  is_tie, never_revisits, retraces, suits, summed_error, wins_tie,
+  connects, is_first_misfiled, is_listed, is_listed_arriving, is_one_way, is_one_way_for,
+  is_no_worse, is_route, is_tie, never_revisits, retraces, suits, summed_error, wins_tie,
 }
 import ./search { Search }
 
@@ -26,6 +26,7 @@ pub type Chain = chain.Chain
 pub type Rejection = chain.Rejection
 pub type OneWay = chain.OneWay
 pub type NoChain = chain.NoChain
+pub type Misfiled = chain.Misfiled
 pub type NoWayHome = chain.NoWayHome
 
 // Returns the chain from `source` to `target` with the smallest summed error, and then the fewest
@@ -43,19 +44,23 @@ pub fn plan<E>(
   point: Point,
   leaving: readonly fn(Str) -> List<Transformation> fails E,
 ) -> Chain fails NoChain | E {
-  best_chain(source, target, point, leaving, _ => [], has_second_lookup: false)
+  best_chain(source, target, point, leaving, _ => [], has_second_lookup: false) catch Misfiled(_) {
+    panic("a lookup that lists nothing has no misfiled entry")
+  }
 }
 
 // Like `plan`, but it may also run backward the transformations that `arriving` lists, which are
 // those that arrive at a system. A tie goes to the chain with fewer backward hops, and a NoChain
 // also says whether the catalogue knows the target at all.
+//
+// If `arriving` lists an entry under a system where it doesn't arrive, it fails with a Misfiled.
 pub fn plan_both_ways<E>(
   source: Str,
   target: Str,
   point: Point,
   leaving: readonly fn(Str) -> List<Transformation> fails E,
   arriving: readonly fn(Str) -> List<Published> fails E,
-) -> Chain fails NoChain | E {
+) -> Chain fails NoChain | Misfiled | E {
   best_chain(source, target, point, leaving, arriving, has_second_lookup: true)
 }
 
@@ -67,7 +72,7 @@ fn best_chain<E>(
   leaving: readonly fn(Str) -> List<Transformation> fails E,
   arriving: readonly fn(Str) -> List<Published> fails E,
   has_second_lookup: Bool,
-) -> Chain fails NoChain | E {
+) -> Chain fails NoChain | Misfiled | E {
   claim if succeeds {
     every hop in result.hops { suits(hop, point) }
   }
@@ -186,6 +191,10 @@ fn best_chain<E>(
     every ask_second(system, _) returned listed {
       every published in listed { published.transformation.to == system }
     }
+  }
+
+  claim if fails Misfiled(problem) {
+    arriving(problem.system) returns listed and is_first_misfiled(problem, listed)
   }
 
   var search = Search.new(source, point)
@@ -314,10 +323,17 @@ fn ask<E>(system: Str, leaving: fn(Str) -> List<Transformation> fails E) -> List
   leaving(system)
 }
 
-// The same for the second lookup.
+// The same for the second lookup, whose answer has to be about the system that it was asked about.
 fn ask_second<E>(system: Str, arriving: fn(Str) -> List<Published> fails E) -> List<Published>
-    fails E {
-  claim succeeds == (arriving(system) succeeds)
+    fails Misfiled | E {
+  claim succeeds
+    == (arriving(system) returns listed
+      and every published in listed { published.transformation.to == system })
 
-  arriving(system)
+  answer = arriving(system)
+  if answer.first_where(entry => entry.transformation.to != system) is some(published) {
+    fail Misfiled { system, published }
+  }
+
+  answer
 }

@@ -1,7 +1,7 @@
 // Planning is proved for the lookups that this package passes it. These stand for all that give the
 // same answer each time: they read any catalogue, needn't agree, and may fail for any system.
 
-import ./datum_chain { Chain, Hop, NoChain, Point, Published, Transformation, retrace }
+import ./datum_chain { Chain, Hop, Misfiled, NoChain, Point, Published, Transformation, retrace }
 import ./rules {
   connects, is_no_worse, is_route, is_tie, never_revisits, suits, summed_error, undoes_one_of,
   wins_tie,
@@ -28,13 +28,20 @@ fn Catalogue.look_up_arrivals(self, system: Str) -> List<Published> fails Unread
   arriving.get(system) else []
 }
 
-// The first six claims are about what would hurt a surveyor, and use none of the words in
+// The first seven claims are about what would hurt a surveyor, and use none of the words in
 // rules.stet.
 pub fn plan_in(catalogue: Catalogue, source: Str, target: Str, point: Point) -> Chain
-    fails NoChain | Unreadable {
+    fails NoChain | Misfiled | Unreadable {
   // No failure is made up.
   claim if fails Unreadable(problem) {
     catalogue.unreadable.has(problem.system) or catalogue.unreadable_arrivals.has(problem.system)
+  }
+
+  claim if fails Misfiled(problem) {
+    catalogue.arriving is some(arriving)
+      and arriving.get(problem.system) is some(listed)
+      and listed.has(problem.published)
+      and problem.published.transformation.to != problem.system
   }
 
   // A point is never left as it is when it needed moving.

@@ -1,7 +1,7 @@
 // The words that the planner's claims are written in. None of this is compiled.
 
 import ./area { Point }
-import ./chain { Hop, Published, Transformation }
+import ./chain { Hop, Misfiled, Published, Transformation }
 
 // The lookup for the hop's direction lists it under the system where it starts.
 pub spec fn is_listed<E>(
@@ -45,6 +45,14 @@ pub spec fn is_listed_arriving<E>(
   arriving: readonly fn(Str) -> List<Published> fails E,
 ) -> Bool {
   arriving(published.transformation.to) returns listed and listed.has(published)
+}
+
+// The failure's entry is the first in the list that arrives somewhere other than its system.
+pub spec fn is_first_misfiled(problem: Misfiled, listed: [Published]) -> Bool {
+  problem.published.transformation.to != problem.system and any at in 0..listed.size {
+    listed[at] == problem.published
+      and every i in 0..at { listed[i].transformation.to == problem.system }
+  }
 }
 
 // The first hop leaves the source, each other one leaves where the one before it arrived, and the

@@ -70,6 +70,7 @@ pub fn Search.expand(edit self, take transformations: List<Transformation>) {
 // Takes in the transformations that arrive at the current system, to run them backward.
 pub fn Search.expand_backward(edit self, listed: [Published]) {
   proved require @is_sound() and @is_in_order() and @has_noted_rejections() and @has_broken_ties()
+  proved require every published in listed { published.transformation.to == @current }
   claim @is_sound() and @is_in_order() and @has_noted_rejections() and @has_broken_ties()
   claim never panics
   claim terminates
@@ -82,9 +83,7 @@ pub fn Search.expand_backward(edit self, listed: [Published]) {
   claim every one_way: OneWay {
     @one_way.has(one_way)
       == ((old @one_way).has(one_way)
-        or (one_way.published.transformation.to == @current
-          and is_one_way_for(one_way.published, @point)
-          and listed.has(one_way.published)))
+        or (is_one_way_for(one_way.published, @point) and listed.has(one_way.published)))
   }
 
   for at, published in listed {
@@ -95,8 +94,6 @@ pub fn Search.expand_backward(edit self, listed: [Published]) {
           or (hop.from == @current and hop.is_backward and undoes_one_of(hop, listed[..at])))
     }
 
-    // The lookup has listed this under the wrong system, so it gives no hop from here.
-    if published.transformation.to != @current { continue }
     if published.reversed() is some(hop) {
       @consider(hop)
     } else if published.transformation.area.direction_to(@point) is none {

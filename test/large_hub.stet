@@ -1,6 +1,6 @@
 // Plans out of a hub that a million transformations arrive at, a third of them one-way.
 
-import datum_chain { Area, Point, Published, Transformation }
+import datum_chain { Area, NoChain, Point, Published, Transformation }
 
 const spoke_count = 999_999
 const point = Point { latitude: 5, longitude: 5 }
@@ -37,7 +37,7 @@ fn main() {
     panic("got {chain.hops.size} hops and {chain.accuracy_mm} mm")
   }
 
-  _ = datum_chain.plan_both_ways("hub", "999998", point, leaving, arriving) catch e {
+  _ = datum_chain.plan_both_ways("hub", "999998", point, leaving, arriving) catch NoChain(e) {
     if e.rejected.size != spoke_count / 3 or e.one_way.size != spoke_count / 3 {
       panic("got {e.rejected.size} rejected hops and {e.one_way.size} one-way")
     }

@@ -226,13 +226,3 @@ test "the second lookup's failure reaches the caller, unless the chain is found 
   expect plan_with_hub_down("ED50", "OSGB36") fails Down { system: "WGS84" }
   expect plan_with_hub_down("ED50", "WGS84") == Chain { hops: [datums[3]], accuracy_mm: 10_000 }
 }
-
-test "an entry that's listed under a system where it doesn't arrive gives no hop" {
-  expect datum_chain.plan_both_ways(
-    "ED50",
-    "OSGB36",
-    each(london, paris),
-    _ => [],
-    _ => arriving(datums, "WGS84"),
-  ) fails NoChain { rejected: [], one_way: [], .. }
-}

@@ -64,7 +64,7 @@ pub fn failure_both_ways(
   target: Str,
   point: Point = here,
 ) -> NoChain {
-  _ = plan_both_ways(catalogue, source, target, point) catch e { return e }
+  _ = plan_both_ways(catalogue, source, target, point) catch NoChain(problem) { return problem }
   panic("a chain was found")
 }
 

@@ -1,6 +1,6 @@
 // A second lookup that lists an entry under a system where it doesn't arrive.
 
-import datum_chain { Area, Chain, Hop }
+import datum_chain { Area, Chain, Hop, Misfiled }
 import ./catalogues { arriving, hop, in_europe, leaving, paris, shown }
 
 const datums: List<Hop> = [
@@ -24,13 +24,13 @@ test "lookups that ignore case do no harm if the codes are exact" {
 }
 
 test "a source in the wrong case fails, and doesn't get a worse chain" {
-  expect plan_ignoring_case("etrs89", "OSGB36") fails problem
+  expect plan_ignoring_case("etrs89", "OSGB36") fails Misfiled(problem)
     and "{problem}" == "the second lookup lists ostn15 under etrs89, but it arrives at ETRS89"
 }
 
 test "one system in two cases fails, and isn't a trip out and back or a lack of a chain" {
   (source, target) = each(("osgb36", "OSGB36"), ("ETRS89", "osgb36"))
-  expect plan_ignoring_case(source, target) fails problem
+  expect plan_ignoring_case(source, target) fails Misfiled(problem)
     and "{problem}" == "the second lookup lists rough under osgb36, but it arrives at OSGB36"
 }
 
@@ -58,10 +58,18 @@ fn plan_with_strays_under_b(target: Str) -> Chain {
 }
 
 test "the first misfiled entry is named, even if it's one-way and excludes the point" {
-  expect plan_with_strays_under_b("C") fails problem
+  expect plan_with_strays_under_b("C") fails Misfiled(problem)
+    and problem == Misfiled { system: "B", published: arriving(strays, "D")[0] }
     and "{problem}" == "the second lookup lists x under B, but it arrives at D"
 }
 
 test "a misfiled entry does no harm under a system that isn't asked about" {
   expect shown(plan_with_strays_under_b("B")) == "A -> B by p (1 mm)"
+}
+
+test "a Misfiled from a lookup that plans for itself is passed on, even with one lookup" {
+  expect datum_chain.plan("A", "C", paris, system => {
+    _ = plan_with_strays_under_b("C")
+    leaving(line, system)
+  }) fails Misfiled { system: "B", .. }
 }

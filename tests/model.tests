@@ -2,7 +2,8 @@
 // catalogue. Neither uses any of the package's code.
 
 import datum_chain {
-  Area, Chain, Hop, Millimetres, NoChain, NoWayHome, OneWay, Point, Published, Transformation,
+  Area, Chain, Hop, Millimetres, Misfiled, NoChain, NoWayHome, OneWay, Point, Published,
+  Transformation,
 }
 import random
 import ./catalogues { arriving, hop, leaving, with_backward }
@@ -96,7 +97,7 @@ type Lookup = first | second
 data Unreadable { lookup: Lookup, system: Text }
 
 // The first lookup reads `catalogue`, and any second one reads `second_catalogue`. They fail as
-// `unreadable` says, which shows what's asked first.
+// `unreadable` says, which shows what's asked first. The second also lists the `misfiled` entries.
 data Request {
   catalogue: List<Hop>,
   second_catalogue: List<Hop>?,
@@ -104,6 +105,7 @@ data Request {
   target: Text,
   point: Point,
   unreadable: List<Unreadable>,
+  misfiled: List<Misfiled> = [],
 }
 
 fn Request.fail_if_unreadable(self, lookup: Lookup, system: Str) {
@@ -111,10 +113,16 @@ fn Request.fail_if_unreadable(self, lookup: Lookup, system: Str) {
   if @unreadable.has(problem) { fail problem }
 }
 
+fn Request.fail_if_second_is_faulty(self, system: Str) {
+  @fail_if_unreadable(:second, system)
+  if @misfiled.first_where(problem => problem.system == system) is some(problem) { fail problem }
+}
+
 type Outcome =
   | found(Chain)
   | no_chain(rejected: List<Hop>, one_way: List<Hop>, is_target_unknown: Bool)
   | unreadable(Unreadable)
+  | misfiled(Misfiled)
 
 fn expected_outcome(request: Request) -> Outcome {
   Request { catalogue, second_catalogue, source, target, point, .. } = request
@@ -125,7 +133,7 @@ fn expected_outcome(request: Request) -> Outcome {
     system = end_of(source, hops)
     if system == target { return :found(Chain { hops, accuracy_mm: error_of(hops) }) }
     request.fail_if_unreadable(:first, system)
-    if second_catalogue is not none { request.fail_if_unreadable(:second, system) }
+    if second_catalogue is not none { request.fail_if_second_is_faulty(system) }
     rejected += all_hops.filter(entry => {
       entry.from == system and not covers(entry.transformation.area, point)
     })
@@ -140,7 +148,7 @@ fn expected_outcome(request: Request) -> Outcome {
 
   published = second_catalogue else return :no_chain(rejected, one_way, false)
   request.fail_if_unreadable(:first, target)
-  request.fail_if_unreadable(:second, target)
+  request.fail_if_second_is_faulty(target)
   is_known = (catalogue + one_way).any(entry => entry.from == target)
     or (published + rejected).any(entry => entry.transformation.to == target)
 
@@ -163,7 +171,8 @@ fn Request.plan(self) -> Chain {
     system => @leaving(system),
     system => {
       @fail_if_unreadable(:second, system)
-      arriving(second_catalogue, system)
+      strays = @misfiled.filter(stray => stray.system == system).map(stray => stray.published)
+      arriving(second_catalogue, system) + strays
     },
   )
 }
@@ -182,10 +191,18 @@ fn actual_outcome(request: Request) -> Outcome {
   :found(chain)
 }
 
+fn outcome_of(run: fn() -> Outcome fails Unreadable | Misfiled) -> Outcome {
+  run() catch failure {
+    match failure {
+      Unreadable(problem) => Outcome.unreadable(problem)
+      Misfiled(problem) => Outcome.misfiled(problem)
+    }
+  }
+}
+
 fn agreed_outcome(request: Request) -> Outcome {
-  outcome = actual_outcome(request) catch problem { Outcome.unreadable(problem) }
-  expected = expected_outcome(request) catch problem { Outcome.unreadable(problem) }
-  expect outcome == expected
+  outcome = outcome_of(() => actual_outcome(request))
+  expect outcome == outcome_of(() => expected_outcome(request))
   outcome
 }
 
@@ -289,6 +306,42 @@ test "it agrees on 2,000 more with a second lookup, which sometimes reads anothe
 
   expect with_one_way > 1_000 and with_unknown_target > 200
   expect without_chain > 1_000 and with_mixed_chain > 200 and with_failure > 1_000
+}
+
+// Entries of any kind, each under some system other than the one where it arrives.
+fn random_misfiled(edit rng: random.Rng) -> List<Misfiled> {
+  random_catalogue(edit rng, 6).filter_map(Hop { from, transformation, .. } => {
+    system = random_system(edit rng)
+    if system == transformation.to { return none }
+    Misfiled { system, published: Published { from, transformation } }
+  })
+}
+
+test "it agrees on which misfiled entry or failure is met first, on 2,000 more" {
+  var rng = random.new(4), with_chain = 0, on_the_way = 0, at_target = 0, with_failure = 0
+  for _ in 0..2_000 {
+    catalogue = random_catalogue(edit rng, 16)
+    point = random_point(edit rng)
+    source = random_system(edit rng)
+    unreadable = Lookup.all.map(lookup => Unreadable { lookup, system: random_system(edit rng) })
+    misfiled = random_misfiled(edit rng)
+    for target in systems {
+      second_catalogue = catalogue
+      request = Request { catalogue, second_catalogue, source, target, point, unreadable, misfiled }
+      match agreed_outcome(request) {
+        :found(chain) => if not chain.hops.is_empty() { with_chain += 1 }
+        :misfiled(problem) => if problem.system == target {
+          at_target += 1
+        } else {
+          on_the_way += 1
+        }
+        :unreadable(_) => with_failure += 1
+        :no_chain(..) => {}
+      }
+    }
+  }
+
+  expect with_chain > 200 and on_the_way > 1_000 and at_target > 200 and with_failure > 1_000
 }
 
 // A hop goes home as the entry that it undid, or else by undoing its own entry.
