@@ -3,7 +3,7 @@
 import datum_chain { Chain, Hop, NoChain, Published, Transformation }
 import ./catalogues {
   arriving, codes, further_north, here, hop, in_europe, leaving, paris, plan_both_ways, plan_in,
-  shown,
+  shown, with_backward,
 }
 
 // A catalogue that's kept outside the program.
@@ -69,6 +69,13 @@ test "the order of a lookup's answer doesn't decide whether a failure is met" {
   Registry.list.answer_next(:listed(if each(false, true) { listed.reversed() } else { listed }))
   Registry.list.answer_next(:down)
   expect datum_chain.plan("A", "Z", here, look_up) fails RegistryDown { system: "B" }
+}
+
+test "of two systems that tie on error and hops, the one with a way home is asked about first" {
+  listed = [hop("a", "A", "X", 1), with_backward(hop("b", "A", "Y", 1), 1)]
+  Registry.list.answer_next(:listed(leaving(listed, "A")))
+  expect datum_chain.plan("A", "Z", here, look_up) fails NoChain { .. }
+  expect systems_asked_about() == "A Y X"
 }
 
 // The second lookup asks the same registry, so that its calls show among the first one's.
