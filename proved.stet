@@ -161,6 +161,23 @@ pub proof fn round_trip_is_exact(outward: Chain) {
   claim if retrace(outward) returns home { retrace(home) returns again and again == outward }
 }
 
+// If any chain that ties with the planned one on error and hops can be retraced, so can that one.
+pub proof fn tie_never_costs_the_way_home(
+  catalogue: Catalogue,
+  source: Str,
+  target: Str,
+  point: Point,
+  other: Chain,
+) {
+  require catalogue.has_route(other.hops, source, target, point)
+  claim if plan_in(catalogue, source, target, point) returns chain
+      and summed_error(other.hops) == chain.accuracy_mm
+      and other.hops.size == chain.hops.size
+      and retrace(other) succeeds {
+    retrace(chain) succeeds
+  }
+}
+
 // What holds of a planned chain holds of its way home, apart from being the best.
 pub proof fn way_home_is_valid(outward: Chain, source: Str, target: Str, point: Point) {
   require connects(outward.hops, source, target), never_revisits(outward.hops, source)
