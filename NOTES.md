@@ -25,6 +25,7 @@ They all hold whether or not hops may run backward, and for a way home as for a 
 10. Retracing the way home gives me my first chain again, exactly.
 11. I never get a chain, or "no chain", once a lookup has failed, or the second has given a misfiled
     entry. A lookup that I pass is never taken for one that I left out.
+12. If any chain that ties with mine on error and hops can be retraced, so can mine.
 
 ## Other rules
 ### The catalogue
@@ -35,7 +36,8 @@ They all hold whether or not hops may run backward, and for a way home as for a 
   fails at the first one in an answer, and asks nothing more, even if the entry is one-way or excludes
   the point, or the answer is to the last question, about the target.
 - Systems are asked about in the order of their best chains. If two are reached with the same error,
-  hops and backward hops, by the same code from the same system, the lower one comes first.
+  hops, one-way hops and backward hops, by the same code from the same system, the lower one comes
+  first.
 - Each lookup is asked about a system at most once, the first before the second.
 - A lookup's failure reaches the caller unwrapped, even a `NoChain` from its own planning.
 - If the source is the target, the chain has no hops and 0 mm of error, and no lookup is asked.
@@ -44,13 +46,14 @@ They all hold whether or not hops may run backward, and for a way home as for a 
   be finite.
 
 ### Ties
-- If chains tie on both error and hops, the one with fewer backward hops wins.
+- If chains tie on both error and hops, the one with fewer one-way hops wins, and then the one with
+  fewer backward hops. A hop is one-way if the entry that it's planned from gives no backward accuracy.
 - If they tie on that too, the one whose last hop has the lower code wins, compared as text, then the
   one whose last hop leaves the lower system as travelled, and then the one whose last hop's area has
   the lower `south`, `north`, `west` and `east`, in that order. If their last hops are level, the hops
   before those decide in the same way.
-- Of two hops that are level on all that, the one that's more accurate in its unused direction wins,
-  and a one-way one comes last. That's so with or without a second lookup.
+- Of two hops that are level on all that, the one that's more accurate in its unused direction wins.
+- All of that is so with or without a second lookup.
 
 ### Areas
 - Longitudes 180°E and 180°W are one meridian. An area whose `west` equals its `east` is a single

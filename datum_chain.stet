@@ -29,9 +29,9 @@ pub type NoChain = chain.NoChain
 pub type Misfiled = chain.Misfiled
 pub type NoWayHome = chain.NoWayHome
 
-// Returns the chain from `source` to `target` with the smallest summed error, and then the fewest
-// hops, among those whose every hop's area of use includes the point. If there is none, it fails
-// with a NoChain, which says which hops were rejected and why.
+// Returns the chain from `source` to `target` with the smallest summed error, then the fewest hops,
+// and then the fewest one-way ones, among those whose every hop's area of use includes the point.
+// If there is none, it fails with a NoChain, which says which hops were rejected and why.
 //
 // `leaving` lists the transformations that leave a system. None of them is run backward.
 //
@@ -50,8 +50,8 @@ pub fn plan<E>(
 }
 
 // Like `plan`, but it may also run backward the transformations that `arriving` lists, which are
-// those that arrive at a system. A tie goes to the chain with fewer backward hops, and a NoChain
-// also says whether the catalogue knows the target at all.
+// those that arrive at a system. A tie that's left goes to the chain with fewer backward hops, and
+// a NoChain also says whether the catalogue knows the target at all.
 //
 // If `arriving` lists an entry under a system where it doesn't arrive, it fails with a Misfiled.
 pub fn plan_both_ways<E>(

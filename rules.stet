@@ -73,6 +73,8 @@ pub spec fn never_revisits(hops: [Hop], source: Str) -> Bool {
 
 pub spec fn summed_error(hops: [Hop]) -> Int { hops.sum(hop => hop.transformation.accuracy_mm) }
 
+pub spec fn one_way_count(hops: [Hop]) -> Int { hops.count(hop => is_one_way(hop)) }
+
 pub spec fn backward_count(hops: [Hop]) -> Int { hops.count(hop => hop.is_backward) }
 
 // The hops could take the point from the source to the target. Such a route may revisit a system,
@@ -92,12 +94,17 @@ pub spec fn is_route<E>(
 pub spec fn is_no_worse(hops: [Hop], other: [Hop]) -> Bool {
   if summed_error(hops) != summed_error(other) { return summed_error(hops) < summed_error(other) }
   if hops.size != other.size { return hops.size < other.size }
+  if one_way_count(hops) != one_way_count(other) {
+    return one_way_count(hops) < one_way_count(other)
+  }
+
   backward_count(hops) <= backward_count(other)
 }
 
 pub spec fn is_tie(hops: [Hop], other: [Hop]) -> Bool {
   summed_error(hops) == summed_error(other)
     and hops.size == other.size
+    and one_way_count(hops) == one_way_count(other)
     and backward_count(hops) == backward_count(other)
 }
 

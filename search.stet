@@ -4,21 +4,18 @@
 import ./area { Point }
 import ./chain { Chain, Hop, OneWay, Published, Rejection, Transformation }
 import ./rules {
-  backward_count, connects, is_no_worse, is_one_way_for, is_tie, never_revisits, ranks_before,
-  suits, summed_error, undoes_one_of, wins_tie,
+  backward_count, connects, is_no_worse, is_one_way, is_one_way_for, is_tie, never_revisits,
+  one_way_count, ranks_before, suits, summed_error, undoes_one_of, wins_tie,
 }
 
 part proofs/search
 
 must only panic explicitly
 
-// In a tie, a one-way hop comes after any that has an accuracy in its unused direction.
-const one_way_rank: i128 = i128(Int.max_value()) + 1
-
-// What chains are ranked by: the summed error, then the number of hops, and then of backward hops.
-type Cost { error_mm: i128, hops: Size, backward_hops: Size }
+// What chains are ranked by, in this order.
+type Cost { error_mm: i128, hops: Size, one_way_hops: Size, backward_hops: Size }
   claim 0 <= @error_mm <= @hops * Int.max_value()
-  claim @backward_hops <= @hops
+  claim @one_way_hops <= @hops and @backward_hops <= @hops
 
 // The end of a chain from the source. The rest of it is the best chain to `hop.from`.
 type Arrival { hop: Hop, cost: Cost }
@@ -28,7 +25,7 @@ pub type Search {
   pub readonly point: Point,
   // The system that was settled last, and the cost of its chain.
   pub readonly current: Text,
-  current_cost: Cost = Cost { error_mm: 0, hops: 0, backward_hops: 0 },
+  current_cost: Cost = Cost { error_mm: 0, hops: 0, one_way_hops: 0, backward_hops: 0 },
   // How each settled system is best reached, apart from the source.
   settled: Map<Text, Arrival> = Map(),
   frontier: Heap<Arrival> = Heap(),
@@ -181,6 +178,7 @@ pub fn Search.chain(self) -> Chain {
     invariant every i in 1..hops.size { hops[i].transformation.to == hops[i - 1].from }
     invariant @cost_of(system).hops + hops.size == @current_cost.hops
     invariant @cost_of(system).error_mm + summed_error(hops) == @current_cost.error_mm
+    invariant @cost_of(system).one_way_hops + one_way_count(hops) == @current_cost.one_way_hops
     invariant @cost_of(system).backward_hops + backward_count(hops) == @current_cost.backward_hops
     invariant every i in 0..hops.size {
       hops[i].transformation.to != @source
@@ -208,12 +206,14 @@ fn Search.is_settled(self, system: Str) -> Bool { system == @source or @settled.
 
 fn Cost.after(self, hop: Hop) -> Cost {
   hops = Size.of(@hops + 1) else panic("a chain has fewer hops than memory can hold")
+  one_way_hops = @one_way_hops + if hop.transformation.backward_accuracy_mm is none { 1 } else { 0 }
   backward_hops = @backward_hops + if hop.is_backward { 1 } else { 0 }
-  Cost { error_mm: @error_mm + hop.transformation.accuracy_mm, hops, backward_hops }
+  Cost { error_mm: @error_mm + hop.transformation.accuracy_mm, hops, one_way_hops, backward_hops }
 }
 
 fn Cost.is_less(self, other: Cost) -> Bool {
-  (@error_mm, @hops, @backward_hops) < (other.error_mm, other.hops, other.backward_hops)
+  (@error_mm, @hops, @one_way_hops, @backward_hops)
+    < (other.error_mm, other.hops, other.one_way_hops, other.backward_hops)
 }
 
 fn comes_before(a: Arrival, b: Arrival) -> Bool {
@@ -223,8 +223,10 @@ fn comes_before(a: Arrival, b: Arrival) -> Bool {
 
 // This has every part of a hop but its accuracy and direction, which the cost and `from` imply. So
 // different hops never rank as equal, and a catalogue's order has no say in the answer.
-fn tie_key(hop: Hop) -> (Str, Str, Str, Int, Int, Int, Int, i128) {
+fn tie_key(hop: Hop) -> (Str, Str, Str, Int, Int, Int, Int, Int) {
   Transformation { code, to, area, backward_accuracy_mm, .. } = hop.transformation
-  unused_mm = if backward_accuracy_mm is some(mm) { i128(mm) } else { one_way_rank }
+
+  // They also imply whether it's one-way, so this 0 is never compared with a real accuracy.
+  unused_mm = backward_accuracy_mm else 0
   (code[..], hop.from[..], to[..], area.south, area.north, area.west, area.east, unused_mm)
 }

@@ -5,7 +5,10 @@ part of search
 // The cost of a settled system's chain. For any other system it's the current cost, which none of
 // that system's chains can be below.
 spec fn Search.cost_of(self, system: Str) -> Cost {
-  if system == @source { return Cost { error_mm: 0, hops: 0, backward_hops: 0 } }
+  if system == @source {
+    return Cost { error_mm: 0, hops: 0, one_way_hops: 0, backward_hops: 0 }
+  }
+
   if @settled.get(system) is some(arrival) { arrival.cost } else { @current_cost }
 }
 
@@ -35,10 +38,21 @@ pub spec fn Search.has_settled(self, system: Str) -> Bool {
 
 pub spec fn Search.is_exhausted(self) -> Bool { @frontier.items().size == 0 }
 
-spec fn Cost.is_at_most(self, error_mm: Int, hops: Int, backward_hops: Int) -> Bool {
+spec fn Cost.is_at_most(
+  self,
+  error_mm: Int,
+  hops: Int,
+  one_way_hops: Int,
+  backward_hops: Int,
+) -> Bool {
   if @error_mm != error_mm { return @error_mm < error_mm }
   if @hops != hops { return @hops < hops }
+  if @one_way_hops != one_way_hops { return @one_way_hops < one_way_hops }
   @backward_hops <= backward_hops
+}
+
+spec fn one_way_step(hop: Hop) -> Int {
+  if is_one_way(hop) { 1 } else { 0 }
 }
 
 spec fn backward_step(hop: Hop) -> Int {
@@ -52,6 +66,7 @@ spec fn Search.accounts_for(self, hop: Hop) -> Bool {
     @cost_of(hop.transformation.to).is_at_most(
       start.error_mm + hop.transformation.accuracy_mm,
       start.hops + 1,
+      start.one_way_hops + one_way_step(hop),
       start.backward_hops + backward_step(hop),
     )
   } else {
@@ -82,6 +97,7 @@ pub spec fn Search.has_broken_ties(self) -> Bool {
 spec fn Search.has_cost(self, hop: Hop, cost: Cost) -> Bool {
   cost.error_mm == @cost_of(hop.from).error_mm + hop.transformation.accuracy_mm
     and cost.hops == @cost_of(hop.from).hops + 1
+    and cost.one_way_hops == @cost_of(hop.from).one_way_hops + one_way_step(hop)
     and cost.backward_hops == @cost_of(hop.from).backward_hops + backward_step(hop)
 }
 
@@ -110,7 +126,8 @@ pub spec fn Search.has_considered(self, hops: [Hop]) -> Bool {
 
 proof fn Search.no_route_is_cheaper(self, hops: [Hop], end: Str) {
   require @is_sound(), @is_in_order(), connects(hops, @source, end), @has_considered(hops)
-  claim @cost_of(end).is_at_most(summed_error(hops), hops.size, backward_count(hops))
+  claim @cost_of(end)
+    .is_at_most(summed_error(hops), hops.size, one_way_count(hops), backward_count(hops))
 
   if hops.last() is some(last) { @no_route_is_cheaper(hops[..hops.size - 1], last.from) }
 }
@@ -120,6 +137,7 @@ proof fn Search.chosen_hops_win(self, hops: [Hop], other: [Hop], end: Str) {
   require connects(hops, @source, end), every hop in hops { @has_chosen(hop) }
   require connects(other, @source, end), @has_considered(other)
   require summed_error(other) == @cost_of(end).error_mm, other.size == @cost_of(end).hops
+  require one_way_count(other) == @cost_of(end).one_way_hops
   require backward_count(other) == @cost_of(end).backward_hops
   claim wins_tie(hops, other)
 

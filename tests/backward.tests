@@ -166,7 +166,7 @@ fn b_to_a(backward_accuracy_mm: Millimetres) -> Hop {
 }
 
 test "fewer backward hops count before the code, and after the error and the hops" {
-  z = hop("z", "A", "B", 5, europe)
+  z = with_backward(hop("z", "A", "B", 5, europe), 7)
   expect a_to_b([z, b_to_a(5)]) == "A -> B by z (5 mm)"
   expect a_to_b([z, b_to_a(4)]) == "A -> B by a reversed (4 mm)"
   expect a_to_b([hop("1", "A", "C", 2, europe), hop("2", "C", "B", 3, europe), b_to_a(5)])

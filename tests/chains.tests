@@ -82,7 +82,7 @@ test "a one-way hop comes after even the roughest that can be run backward" {
 }
 
 test "the unused direction counts only after the area" {
-  winner = hop("t", "A", "B", 5, Area { ..nearby, east: 9 })
+  winner = with_backward(hop("t", "A", "B", 5, Area { ..nearby, east: 9 }), 7)
   expect plan_in([with_backward(hop("t", "A", "B", 5), 0), winner], "A", "B").hops == [winner]
 }
 

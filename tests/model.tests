@@ -67,7 +67,7 @@ fn valid_chains(catalogue: [Hop], source: Str, point: Point) -> List<List<Hop>> 
 fn error_of(hops: [Hop]) -> Int { hops.sum(step => Int(step.transformation.accuracy_mm)) }
 
 // What NOTES.md ranks chains by.
-fn rank(hops: [Hop]) -> (Int, Int, Int, List<(List<Text>, List<Int>)>, List<(Bool, Int)>) {
+fn rank(hops: [Hop]) -> (Int, Int, Int, Int, List<(List<Text>, List<Int>)>, List<(Bool, Int)>) {
   ties = hops.reversed().map(step => {
     area = step.transformation.area
     names: List<Text> = [step.transformation.code, step.from, step.transformation.to]
@@ -79,7 +79,8 @@ fn rank(hops: [Hop]) -> (Int, Int, Int, List<(List<Text>, List<Int>)>, List<(Boo
     if step.transformation.backward_accuracy_mm is some(mm) { (false, Int(mm)) } else { (true, 0) }
   })
 
-  (error_of(hops), hops.size, hops.count(step => step.is_backward), ties, unused)
+  one_way = hops.count(step => step.transformation.backward_accuracy_mm is none)
+  (error_of(hops), hops.size, one_way, hops.count(step => step.is_backward), ties, unused)
 }
 
 // The best chain to each system that the point can get to, best first.
