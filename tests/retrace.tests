@@ -2,7 +2,7 @@
 
 import datum_chain { Chain, Hop, NoWayHome, OneWay, Point, Published, Transformation, retrace }
 import ./catalogues {
-  arriving, codes, in_europe, leaving, plan_both_ways, plan_in, shown, with_backward,
+  arriving, codes, hop, in_europe, leaving, plan_both_ways, plan_in, shown, with_backward,
 }
 
 const norfolk = Point { latitude: 53_000_000, longitude: 1_000_000 }
@@ -138,4 +138,33 @@ test "if the lookups disagree, a hop goes home by the entry that it was planned 
   expect shown(retrace(planned_from(first, second, "A", "B"))) == "B -> A by t reversed (2 mm)"
   expect shown(retrace(planned_from(first, second, "B", "A"))) == "A -> B by t (3 mm)"
   expect retrace(planned_from(with_backward(first, none), second, "A", "B")) fails NoWayHome { .. }
+}
+
+const p = in_europe("p", "A", "B", 1, 2)
+const q = in_europe("q", "B", "C", 1, 2)
+const r = in_europe("r", "C", "D", 1, 2)
+
+fn by_hand(hops: [Hop]) -> Chain { Chain { hops, accuracy_mm: hops.size } }
+
+test "a chain that has lost its middle hop is refused, whether or not it has a one-way hop" {
+  expect retrace(by_hand([p, each(r, with_backward(r, none))])) fails NoWayHome(problem)
+    and problem.one_way.is_empty()
+    and "{problem}" == "the chain can't be retraced; hop 1 ends at B, but hop 2 starts at C"
+}
+
+test "the first gap is the one that's named" {
+  expect retrace(by_hand([p, q, p, r])) fails NoWayHome(problem)
+    and "{problem}" == "the chain can't be retraced; hop 2 ends at C, but hop 3 starts at A"
+}
+
+test "a chain that's built by hand without a gap is retraced" {
+  home = retrace(by_hand([p, q, r]))
+  expect home.accuracy_mm == 6
+  expect codes(home) == "r q p" and home.hops.all(step => step.is_backward)
+}
+
+test "nothing else is checked, such as the total, the areas or a system that's visited twice" {
+  elsewhere = with_backward(hop("s", "B", "A", 1), 2)
+  expect shown(retrace(Chain { hops: [p, elsewhere], accuracy_mm: 999 }))
+    == "A -> B by s reversed (2 mm), B -> A by p reversed (2 mm)"
 }
