@@ -6,8 +6,9 @@ pub module
 import ./area
 import ./chain
 import ./rules {
-  connects, is_first_misfiled, is_listed, is_listed_arriving, is_one_way, is_one_way_for,
-  is_no_worse, is_route, is_tie, never_revisits, retraces, suits, summed_error, wins_tie,
+  connects, has_no_gap, is_first_misfiled, is_listed, is_listed_arriving, is_one_way,
+  is_one_way_for, is_no_worse, is_route, is_tie, never_revisits, retraces, suits, summed_error,
+  wins_tie,
 }
 import ./search { Search }
 
@@ -286,6 +287,9 @@ pub fn retrace(outward: Chain) -> Chain fails NoWayHome {
   claim if succeeds { retraces(result.hops, outward.hops) }
   claim if succeeds { result.accuracy_mm == summed_error(result.hops) }
   claim terminates
+
+  // Whatever chain it's given, each hop home gets the point in the system that it's meant for.
+  claim if succeeds { has_no_gap(result.hops) }
 
   // It names just the chain's one-way transformations.
   claim if fails NoWayHome(problem) {

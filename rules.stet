@@ -55,13 +55,15 @@ pub spec fn is_first_misfiled(problem: Misfiled, listed: [Published]) -> Bool {
   }
 }
 
-// The first hop leaves the source, each other one leaves where the one before it arrived, and the
-// last one arrives at the target.
+// The first hop leaves the source, and the last one arrives at the target, with no gap between.
 pub spec fn connects(hops: [Hop], source: Str, target: Str) -> Bool {
   if hops.size == 0 { return source == target }
-  hops[0].from == source
-    and hops[hops.size - 1].transformation.to == target
-    and every i in 1..hops.size { hops[i].from == hops[i - 1].transformation.to }
+  hops[0].from == source and hops[hops.size - 1].transformation.to == target and has_no_gap(hops)
+}
+
+// Each hop starts where the one before it ends.
+pub spec fn has_no_gap(hops: [Hop]) -> Bool {
+  every i in 1..hops.size { hops[i].from == hops[i - 1].transformation.to }
 }
 
 pub spec fn never_revisits(hops: [Hop], source: Str) -> Bool {
