@@ -26,6 +26,7 @@ They all hold whether or not hops may run backward, and for a way home as for a 
 11. I never get a chain, or "no chain", once a lookup has failed, or the second has given a misfiled
     entry. A lookup that I pass is never taken for one that I left out.
 12. If any chain that ties with mine on error and hops can be retraced, so can mine.
+13. A way home never has a gap, whatever chain I retrace.
 
 ## Other rules
 ### The catalogue
@@ -84,5 +85,5 @@ They all hold whether or not hops may run backward, and for a way home as for a 
 - A chain with a one-way transformation has no way home.
 - Each hop goes home by the entry that it was planned from. That entry alone says whether it can, and
   how accurately, whatever the other lookup or another entry with the same code says.
-- `NoWayHome` has every one-way transformation of the chain, in the order that the way home would meet
-  them. Its message shows the first ten, and then ends "; and N more".
+- With no gap, `NoWayHome` has every one-way transformation of the chain, in the order that the way
+  home would meet them. Its message shows the first ten, and then ends "; and N more".

@@ -53,9 +53,12 @@ pub data NoChain {
 // The second lookup listed this entry under `system`, though it arrives somewhere else.
 pub data Misfiled { system: Text, published: Published }
 
-// A chain can't be retraced, because of these transformations. They're in the order that the way
-// home would meet them.
-pub data NoWayHome { one_way: List<OneWay> }
+// A hop ends at `from`, but the next one starts at `to`. `after_hop` counts the hops from 1.
+pub data Gap { after_hop: Size, from: Text, to: Text }
+
+// A chain can't be retraced. If it has a gap, `gap` is the first, and `one_way` is empty. Otherwise
+// `one_way` has its one-way transformations, in the order that the way home would meet them.
+pub data NoWayHome { one_way: List<OneWay>, gap: Gap? = none }
 
 // Returns the hop that runs it backward, or none if it's one-way.
 internal fn Published.reversed(self) -> Hop? { hop_back(@from, @transformation, is_backward: true) }
@@ -76,6 +79,16 @@ fn hop_back(from: Str, outward: Transformation, is_backward: Bool) -> Hop? {
   }
 
   Hop { from: to, transformation, is_backward }
+}
+
+internal fn Chain.first_gap(self) -> Gap? {
+  for at in 1..@hops.size {
+    from = @hops[at - 1].transformation.to
+    to = @hops[at].from
+    if from != to { return Gap { after_hop: at, from, to } }
+  }
+
+  none
 }
 
 internal fn NoChain.reports_hop_to_target(self) -> Bool {
@@ -144,10 +157,19 @@ pub Misfiled is Shown {
   }
 }
 
+pub Gap is Shown {
+  fn text(self) -> Text {
+    "hop {@after_hop} ends at {@from}, but hop {@after_hop + 1} starts at {@to}"
+  }
+}
+
 pub NoWayHome is Shown {
   fn text(self) -> Text {
+    headline = "the chain can't be retraced"
+    if @gap is some(gap) { return "{headline}; {gap}" }
+
     reasons = @one_way.first_items(max_shown).map(one_way => "; rejected {one_way}").join("")
     rest = if @one_way.size > max_shown { "; and {@one_way.size - max_shown} more" } else { "" }
-    "the chain can't be retraced{reasons}{rest}"
+    "{headline}{reasons}{rest}"
   }
 }

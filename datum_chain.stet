@@ -6,7 +6,7 @@ pub module
 import ./area
 import ./chain
 import ./rules {
-  connects, has_no_gap, is_first_misfiled, is_listed, is_listed_arriving, is_one_way,
+  connects, has_no_gap, is_first_gap, is_first_misfiled, is_listed, is_listed_arriving, is_one_way,
   is_one_way_for, is_no_worse, is_route, is_tie, never_revisits, retraces, suits, summed_error,
   wins_tie,
 }
@@ -28,6 +28,7 @@ pub type Rejection = chain.Rejection
 pub type OneWay = chain.OneWay
 pub type NoChain = chain.NoChain
 pub type Misfiled = chain.Misfiled
+pub type Gap = chain.Gap
 pub type NoWayHome = chain.NoWayHome
 
 // Returns the chain from `source` to `target` with the smallest summed error, then the fewest hops,
@@ -278,12 +279,13 @@ fn best_chain<E>(
   search.chain()
 }
 
-// Returns the way home for a chain that was planned or retraced: the same transformations in the
-// opposite order, each run the other way. Planning the return may give others instead.
+// Returns the way home for a chain: the same transformations in the opposite order, each run the
+// other way. Planning the return may give others instead.
 //
-// If any of them is one-way, it fails with a NoWayHome, which says which.
+// It fails with a NoWayHome if a hop doesn't start where the one before it ends, or else if any of
+// them is one-way. Nothing else about the chain is checked.
 pub fn retrace(outward: Chain) -> Chain fails NoWayHome {
-  claim fails == any hop in outward.hops { is_one_way(hop) }
+  claim fails == (not has_no_gap(outward.hops) or any hop in outward.hops { is_one_way(hop) })
   claim if succeeds { retraces(result.hops, outward.hops) }
   claim if succeeds { result.accuracy_mm == summed_error(result.hops) }
   claim terminates
@@ -291,8 +293,17 @@ pub fn retrace(outward: Chain) -> Chain fails NoWayHome {
   // Whatever chain it's given, each hop home gets the point in the system that it's meant for.
   claim if succeeds { has_no_gap(result.hops) }
 
-  // It names just the chain's one-way transformations.
+  // It names the first gap, and then nothing else.
   claim if fails NoWayHome(problem) {
+    if problem.gap is some(gap) {
+      is_first_gap(gap, outward.hops) and problem.one_way.is_empty()
+    } else {
+      has_no_gap(outward.hops)
+    }
+  }
+
+  // Otherwise it names just the chain's one-way transformations.
+  claim if fails NoWayHome(problem) and problem.gap is none {
     every published: Published {
       problem.one_way.has(OneWay { published }) == any hop in outward.hops {
         is_one_way(hop)
@@ -300,6 +311,8 @@ pub fn retrace(outward: Chain) -> Chain fails NoWayHome {
       }
     }
   }
+
+  if outward.first_gap() is some(gap) { fail NoWayHome { one_way: [], gap } }
 
   var hops = List<Hop>(), accuracy_mm: i128 = 0, one_way = List<OneWay>()
   for hop in reverse outward.hops {

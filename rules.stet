@@ -1,7 +1,7 @@
 // The words that the planner's claims are written in. None of this is compiled.
 
 import ./area { Point }
-import ./chain { Hop, Misfiled, Published, Transformation }
+import ./chain { Gap, Hop, Misfiled, Published, Transformation }
 
 // The lookup for the hop's direction lists it under the system where it starts.
 pub spec fn is_listed<E>(
@@ -64,6 +64,15 @@ pub spec fn connects(hops: [Hop], source: Str, target: Str) -> Bool {
 // Each hop starts where the one before it ends.
 pub spec fn has_no_gap(hops: [Hop]) -> Bool {
   every i in 1..hops.size { hops[i].from == hops[i - 1].transformation.to }
+}
+
+// The hops meet up to that one, and the gap says how the next one fails to.
+pub spec fn is_first_gap(gap: Gap, hops: [Hop]) -> Bool {
+  1 <= gap.after_hop < hops.size
+    and has_no_gap(hops[..gap.after_hop])
+    and gap.from == hops[gap.after_hop - 1].transformation.to
+    and gap.to == hops[gap.after_hop].from
+    and gap.from != gap.to
 }
 
 pub spec fn never_revisits(hops: [Hop], source: Str) -> Bool {

@@ -1,4 +1,4 @@
-// Retraces a chain of a million hops, and is refused one of a million one-way hops.
+// Retraces a chain of a million hops, and is refused it with a gap, or if its hops are one-way.
 
 import datum_chain { Area, Chain, Millimetres, Point, Transformation }
 
@@ -27,6 +27,17 @@ fn check_round_trip() {
   if datum_chain.retrace(home) != outward { panic("the way home retraced to another chain") }
 }
 
+fn check_gap() {
+  var outward = plan_line(1)
+  _ = outward.hops.remove(hop_count - 2)
+  _ = datum_chain.retrace(outward) catch e {
+    if e.gap?.after_hop != hop_count - 2 { panic("got the message {e}") }
+    return
+  }
+
+  panic("retraced a chain with a gap")
+}
+
 fn check_refusal() {
   outward = plan_line(none)
   _ = datum_chain.retrace(outward) catch e {
@@ -44,5 +55,6 @@ fn check_refusal() {
 
 fn main() {
   check_round_trip()
+  check_gap()
   check_refusal()
 }

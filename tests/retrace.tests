@@ -1,6 +1,6 @@
 // Retracing a chain for the way home.
 
-import datum_chain { Chain, Hop, NoWayHome, OneWay, Point, Published, Transformation, retrace }
+import datum_chain { Chain, Gap, Hop, NoWayHome, OneWay, Point, Published, Transformation, retrace }
 import ./catalogues {
   arriving, codes, hop, in_europe, leaving, plan_both_ways, plan_in, shown, with_backward,
 }
@@ -99,7 +99,7 @@ test "a one-way transformation is never run backward, nor left for another way h
 
   published = Published { from: "ED50", transformation: mean.transformation }
   expect retrace(outward) fails NoWayHome(problem)
-    and problem.one_way == [OneWay { published }]
+    and problem == NoWayHome { one_way: [OneWay { published }], gap: none }
     and "{problem}"
       == "the chain can't be retraced"
         + "; rejected ETRS89 -> ED50 by mean reversed: it can't be run backward"
@@ -148,7 +148,7 @@ fn by_hand(hops: [Hop]) -> Chain { Chain { hops, accuracy_mm: hops.size } }
 
 test "a chain that has lost its middle hop is refused, whether or not it has a one-way hop" {
   expect retrace(by_hand([p, each(r, with_backward(r, none))])) fails NoWayHome(problem)
-    and problem.one_way.is_empty()
+    and problem == NoWayHome { one_way: [], gap: Gap { after_hop: 1, from: "B", to: "C" } }
     and "{problem}" == "the chain can't be retraced; hop 1 ends at B, but hop 2 starts at C"
 }
 
