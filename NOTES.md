@@ -27,6 +27,7 @@ They all hold whether or not hops may run backward, and for a way home as for a 
     entry. A lookup that I pass is never taken for one that I left out.
 12. If any chain that ties with mine on error and hops can be retraced, so can mine.
 13. A way home never has a gap, whatever chain I retrace.
+14. A saved chain reads back exactly.
 
 ## Other rules
 ### The catalogue

@@ -1,5 +1,7 @@
 // Points and areas of use, in microdegrees. North and east are positive.
 
+import json { Json }
+
 must only panic explicitly
 
 const quarter_turn = 90_000_000
@@ -15,6 +17,9 @@ pub data Point { latitude: Latitude, longitude: Longitude }
 // antimeridian if `west` is the greater.
 pub data Area { south: Latitude, north: Latitude, west: Longitude, east: Longitude }
   where south <= north
+
+pub Point is Json
+pub Area is Json
 
 // Where a point lies, seen from an area that excludes it.
 pub type Direction = north | south | east | west | northeast | northwest | southeast | southwest

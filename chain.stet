@@ -1,6 +1,7 @@
 // Transformations, and the chains that are made of them. A system is named by the caller's own code
 // for it, such as "EPSG:4326", and codes are compared exactly.
 
+import json { Json }
 import ./area { Area, Direction }
 
 pub type Millimetres = Int where 0 <= it
@@ -25,7 +26,12 @@ pub data Hop { from: Text, transformation: Transformation, is_backward: Bool = f
 
 // The hops are in the order to apply them. `accuracy_mm` is the sum of their accuracies, in a type
 // that's wide enough for any chain.
-pub data Chain { hops: List<Hop>, accuracy_mm: i128 }
+pub data Chain { hops: List<Hop>, accuracy_mm: i128 } where 0 <= accuracy_mm
+
+// Callers save these, so renaming a field would stop their files from being read.
+pub Transformation is Json
+pub Hop is Json
+pub Chain is Json
 
 // A hop that couldn't be used, because the point lies in that direction from its area of use.
 pub data Rejection { hop: Hop, direction: Direction }

@@ -1,7 +1,10 @@
 // Planning is proved for the lookups that this package passes it. These stand for all that give the
 // same answer each time: they read any catalogue, needn't agree, and may fail for any system.
 
-import ./datum_chain { Chain, Hop, Misfiled, NoChain, Point, Published, Transformation, retrace }
+import json
+import ./datum_chain {
+  Area, Chain, Hop, Misfiled, NoChain, Point, Published, Transformation, retrace,
+}
 import ./rules {
   connects, is_no_worse, is_route, is_tie, never_revisits, suits, summed_error, undoes_one_of,
   wins_tie,
@@ -209,4 +212,19 @@ pub proof fn way_home_is_allowed(catalogue: Catalogue, source: Str, target: Str,
       }
     }
   }
+}
+
+// A chain that's saved as JSON reads back exactly, and so does each of the other values.
+pub proof fn saved_values_read_back(
+  chain: Chain,
+  hop: Hop,
+  transformation: Transformation,
+  area: Area,
+  point: Point,
+) {
+  claim json.try_decode<Chain>(json.encode(chain)) == chain
+  claim json.try_decode<Hop>(json.encode(hop)) == hop
+  claim json.try_decode<Transformation>(json.encode(transformation)) == transformation
+  claim json.try_decode<Area>(json.encode(area)) == area
+  claim json.try_decode<Point>(json.encode(point)) == point
 }

@@ -1,6 +1,7 @@
-// Retraces a chain of a million hops, and is refused it with a gap, or if its hops are one-way.
+// Retraces and saves a chain of a million hops, and is refused one with a gap or with one-way hops.
 
 import datum_chain { Area, Chain, Millimetres, Point, Transformation }
+import json
 
 const hop_count = 1_000_000
 const point = Point { latitude: 5, longitude: 5 }
@@ -25,6 +26,7 @@ fn check_round_trip() {
   }
 
   if datum_chain.retrace(home) != outward { panic("the way home retraced to another chain") }
+  if json.decode<Chain>(json.encode(home)) != home { panic("the way home read back as another") }
 }
 
 fn check_gap() {

@@ -1,0 +1,65 @@
+// Writing and reading a caller's records as JSON.
+
+import datum_chain { Area, Chain, Hop, Point, Transformation, retrace }
+import json { Json }
+import ./catalogues { in_europe, paris, plan_both_ways }
+
+data Job is Json { name: Text, point: Point, chain: Chain }
+
+const worst_mm = 9_223_372_036_854_775_807
+
+const catalogue: List<Hop> = [
+  in_europe("p", "A", "B", 1, worst_mm),
+  in_europe("q", "B", "C", 1, worst_mm),
+  in_europe("r", "C", "D", 1, worst_mm),
+  in_europe("s", "D", "E", 1, none),
+]
+
+fn job(source: Str, target: Str) -> Job {
+  Job { name: "bridge", point: paris, chain: plan_both_ways(catalogue, source, target, paris) }
+}
+
+test "a saved job reads back equal, and so does its way home" {
+  outward = job("A", "D")
+  read_back = json.decode<Job>(json.encode(outward))
+  expect read_back == outward
+
+  home = Job { ..read_back, chain: retrace(read_back.chain) }
+  expect home.chain.accuracy_mm == 27_670_116_110_564_327_421
+  expect json.decode<Job>(json.encode(home)) == home
+}
+
+test "so does a chain with a one-way hop, or with no hops" {
+  saved = job("A", each("E", "A"))
+  expect json.decode<Job>(json.encode(saved)) == saved
+}
+
+data Parts is Json { job: Job, hop: Hop, transformation: Transformation, area: Area }
+
+test "any record of these types reads back equal" (parts: Parts) {
+  expect json.decode_strict<Parts>(json.encode(parts)) == parts
+}
+
+test "each value is written by its parts, and not as it prints" {
+  expect json.encode(job("B", "A"))
+    == `{"name":"bridge","point":{"latitude":48850000,"longitude":2350000},"chain":{"hops":[`
+      + `{"from":"B","transformation":{"code":"p","to":"A","accuracy_mm":9223372036854775807,`
+      + `"area":{"south":34000000,"north":72000000,"west":-11000000,"east":32000000},`
+      + `"backward_accuracy_mm":1},"is_backward":true}],"accuracy_mm":"9223372036854775807"}}`
+}
+
+test "reading refuses a number that's out of range, or a south above the north" {
+  first = "chain.hops[0].transformation"
+  (field, good, bad, path) = each(
+    ("accuracy_mm", "1", "-1", "{first}.accuracy_mm"),
+    ("backward_accuracy_mm", "{worst_mm}", "-1", "{first}.backward_accuracy_mm"),
+    ("backward_accuracy_mm", "{worst_mm}", "9223372036854775808", "{first}.backward_accuracy_mm"),
+    ("south", "34000000", "80000000", "{first}.area"),
+    ("west", "-11000000", "-180000001", "{first}.area.west"),
+    ("latitude", "48850000", "91000000", "point.latitude"),
+    ("accuracy_mm", `"3"`, `"-1"`, "chain"),
+  )
+
+  damaged = json.encode(job("A", "D")).replace("\"{field}\":{good}", "\"{field}\":{bad}")
+  expect json.decode<Job>(damaged) fails problem and problem.path == path
+}
