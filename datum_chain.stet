@@ -6,9 +6,9 @@ pub module
 import ./area
 import ./chain
 import ./rules {
-  connects, has_no_gap, is_first_gap, is_first_misfiled, is_listed, is_listed_arriving, is_one_way,
-  is_one_way_for, is_no_worse, is_route, is_tie, never_revisits, retraces, suits, summed_error,
-  wins_tie,
+  all_arrive_at, connects, has_no_gap, is_first_gap, is_first_misfiled, is_listed,
+  is_listed_arriving, is_one_way, is_one_way_for, is_no_worse, is_route, is_tie, never_revisits,
+  retraces, suits, summed_error, wins_tie,
 }
 import ./search { Search }
 
@@ -190,9 +190,7 @@ fn best_chain<E>(
 
   // Nor is an entry that the second lookup lists under a system where it doesn't arrive.
   claim if succeeds or fails NoChain(_) {
-    every ask_second(system, _) returned listed {
-      every published in listed { published.transformation.to == system }
-    }
+    every ask_second(system, _) returned listed { all_arrive_at(listed, system) }
   }
 
   claim if fails Misfiled(problem) {
@@ -209,8 +207,8 @@ fn best_chain<E>(
       search.has_settled(system) and system != search.current
     }
 
-    invariant every ask_second(system, _) returned _ {
-      search.has_settled(system) and system != search.current
+    invariant every ask_second(system, _) returned listed {
+      search.has_settled(system) and system != search.current and all_arrive_at(listed, system)
     }
 
     invariant search.current == target or not search.has_settled(target)
@@ -240,6 +238,13 @@ fn best_chain<E>(
     search.expand(ask(search.current, leaving))
     search.expand_backward(ask_second(search.current, arriving))
     if not search.advance() {
+      prove every hop: Hop {
+        if search.has_settled(hop.from) and is_listed(hop, leaving, arriving) {
+          search.seen.has(hop)
+        }
+      }
+
+      prove every hop in search.seen { is_listed(hop, leaving, arriving) }
       prove every end: Text {
         every hops: List<Hop> {
           if is_route(hops, source, end, point, leaving, arriving) { search.has_settled(end) }
@@ -343,9 +348,13 @@ fn ask<E>(system: Str, leaving: fn(Str) -> List<Transformation> fails E) -> List
 // The same for the second lookup, whose answer has to be about the system that it was asked about.
 fn ask_second<E>(system: Str, arriving: fn(Str) -> List<Published> fails E) -> List<Published>
     fails Misfiled | E {
-  claim succeeds
-    == (arriving(system) returns listed
-      and every published in listed { published.transformation.to == system })
+  claim succeeds == (arriving(system) returns listed and all_arrive_at(listed, system))
+  claim if succeeds { arriving(system) returns listed and result == listed }
+  claim if fails Misfiled(problem) {
+    problem.system == system
+      and arriving(system) returns listed
+      and is_first_misfiled(problem, listed)
+  }
 
   answer = arriving(system)
   if answer.first_where(entry => entry.transformation.to != system) is some(published) {

@@ -6,8 +6,8 @@ import ./datum_chain {
   Area, Chain, Hop, Misfiled, NoChain, Point, Published, Transformation, retrace,
 }
 import ./rules {
-  connects, is_no_worse, is_route, is_tie, never_revisits, suits, summed_error, undoes_one_of,
-  wins_tie,
+  connects, has_no_gap, is_no_worse, is_one_way, is_route, is_tie, never_revisits, one_way_count,
+  suits, summed_error, undoes_one_of, wins_tie,
 }
 
 // `arriving` is none if there's no second lookup.
@@ -178,6 +178,17 @@ pub proof fn tie_never_costs_the_way_home(
       and other.hops.size == chain.hops.size
       and retrace(other) succeeds {
     retrace(chain) succeeds
+  }
+
+  if plan_in(catalogue, source, target, point) returns chain
+      and summed_error(other.hops) == chain.accuracy_mm
+      and other.hops.size == chain.hops.size
+      and retrace(other) succeeds {
+    prove one_way_count(other.hops) == 0
+    prove is_no_worse(chain.hops, other.hops)
+    prove one_way_count(chain.hops) == 0
+    prove every hop in chain.hops { not is_one_way(hop) }
+    prove has_no_gap(chain.hops)
   }
 }
 

@@ -47,11 +47,14 @@ pub spec fn is_listed_arriving<E>(
   arriving(published.transformation.to) returns listed and listed.has(published)
 }
 
+pub spec fn all_arrive_at(listed: [Published], system: Str) -> Bool {
+  every published in listed { published.transformation.to == system }
+}
+
 // The failure's entry is the first in the list that arrives somewhere other than its system.
 pub spec fn is_first_misfiled(problem: Misfiled, listed: [Published]) -> Bool {
   problem.published.transformation.to != problem.system and any at in 0..listed.size {
-    listed[at] == problem.published
-      and every i in 0..at { listed[i].transformation.to == problem.system }
+    listed[at] == problem.published and all_arrive_at(listed[..at], problem.system)
   }
 }
 

@@ -4,8 +4,8 @@
 import ./area { Point }
 import ./chain { Chain, Hop, OneWay, Published, Rejection, Transformation }
 import ./rules {
-  backward_count, connects, is_no_worse, is_one_way, is_one_way_for, is_tie, never_revisits,
-  one_way_count, ranks_before, suits, summed_error, undoes_one_of, wins_tie,
+  all_arrive_at, backward_count, connects, is_no_worse, is_one_way, is_one_way_for, is_tie,
+  never_revisits, one_way_count, ranks_before, suits, summed_error, undoes_one_of, wins_tie,
 }
 
 part proofs/search
@@ -67,7 +67,7 @@ pub fn Search.expand(edit self, take transformations: List<Transformation>) {
 // Takes in the transformations that arrive at the current system, to run them backward.
 pub fn Search.expand_backward(edit self, listed: [Published]) {
   proved require @is_sound() and @is_in_order() and @has_noted_rejections() and @has_broken_ties()
-  proved require every published in listed { published.transformation.to == @current }
+  proved require all_arrive_at(listed, @current)
   claim @is_sound() and @is_in_order() and @has_noted_rejections() and @has_broken_ties()
   claim never panics
   claim terminates

@@ -20,6 +20,7 @@ spec fn Search.is_real(self, arrival: Arrival) -> Bool {
 
 // All that the search holds comes from real chains.
 pub spec fn Search.is_sound(self) -> Bool {
+  opaque
   @is_settled(@current)
     and @cost_of(@current) == @current_cost
     and @current_cost.hops <= @settled.size
@@ -76,6 +77,7 @@ spec fn Search.accounts_for(self, hop: Hop) -> Bool {
 
 // Systems have been settled cheapest first, and no usable hop has been overlooked.
 pub spec fn Search.is_in_order(self) -> Bool {
+  opaque
   is_heap(@frontier.items(), comes_before)
     and (every _, arrival in @settled { not @current_cost.is_less(arrival.cost) })
     and (every arrival in @frontier.items() { not arrival.cost.is_less(@current_cost) })
@@ -86,6 +88,7 @@ pub spec fn Search.is_in_order(self) -> Bool {
 
 // Of the usable hops that reach a settled system at its cost, the one that ranks first was chosen.
 pub spec fn Search.has_broken_ties(self) -> Bool {
+  opaque
   every hop in @seen {
     if suits(hop, @point) and @settled.get(hop.transformation.to) is some(chosen) {
       if @has_cost(hop, chosen.cost) { chosen.hop == hop or ranks_before(chosen.hop, hop) }
