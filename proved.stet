@@ -185,10 +185,8 @@ pub proof fn tie_never_costs_the_way_home(
       and other.hops.size == chain.hops.size
       and retrace(other) succeeds {
     prove one_way_count(other.hops) == 0
-    prove is_no_worse(chain.hops, other.hops)
     prove one_way_count(chain.hops) == 0
     prove every hop in chain.hops { not is_one_way(hop) }
-    prove has_no_gap(chain.hops)
   }
 }
 

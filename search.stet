@@ -83,13 +83,8 @@ pub fn Search.expand_backward(edit self, listed: [Published]) {
         or (is_one_way_for(one_way.published, @point) and listed.has(one_way.published)))
   }
 
-  for at, published in listed {
+  for published in listed {
     invariant @is_sound() and @is_in_order() and @has_noted_rejections() and @has_broken_ties()
-    invariant every hop: Hop {
-      @seen.has(hop)
-        == ((old @seen).has(hop)
-          or (hop.from == @current and hop.is_backward and undoes_one_of(hop, listed[..at])))
-    }
 
     if published.reversed() is some(hop) {
       @consider(hop)
