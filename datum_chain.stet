@@ -46,9 +46,7 @@ pub fn plan<E>(
   point: Point,
   leaving: readonly fn(Str) -> List<Transformation> fails E,
 ) -> Chain fails NoChain | E {
-  best_chain(source, target, point, leaving, _ => [], has_second_lookup: false) catch Misfiled(_) {
-    panic("a lookup that lists nothing has no misfiled entry")
-  }
+  best_chain(source, target, point, leaving, _ => [], (_, _) => {}, has_second_lookup: false)
 }
 
 // Like `plan`, but it may also run backward the transformations that `arriving` lists, which are
@@ -63,18 +61,24 @@ pub fn plan_both_ways<E>(
   leaving: readonly fn(Str) -> List<Transformation> fails E,
   arriving: readonly fn(Str) -> List<Published> fails E,
 ) -> Chain fails NoChain | Misfiled | E {
-  best_chain(source, target, point, leaving, arriving, has_second_lookup: true)
+  claim if fails Misfiled(problem) {
+    arriving(problem.system) returns listed and is_first_misfiled(problem, listed)
+  }
+
+  best_chain(source, target, point, leaving, arriving, refuse_misfiled, has_second_lookup: true)
 }
 
-// Does the work of both. If the caller has no second lookup, `arriving` lists nothing.
+// Does the work of both. If the caller has no second lookup, `arriving` lists nothing. `check`
+// is given each of its answers, and is a parameter so that `plan` can't fail with a Misfiled.
 fn best_chain<E>(
   source: Str,
   target: Str,
   point: Point,
   leaving: readonly fn(Str) -> List<Transformation> fails E,
   arriving: readonly fn(Str) -> List<Published> fails E,
+  check: readonly fn(Str, [Published]) fails E,
   has_second_lookup: Bool,
-) -> Chain fails NoChain | Misfiled | E {
+) -> Chain fails NoChain | E {
   claim if succeeds {
     every hop in result.hops { suits(hop, point) }
   }
@@ -183,18 +187,16 @@ fn best_chain<E>(
   }
 
   claim before ask(system, _) { ask(system) never called }
-  claim before ask_second(system, _) { ask_second(system) never called and ask(system) returned _ }
+  claim before ask_second(system, _, _) {
+    ask_second(system) never called and ask(system) returned _
+  }
 
   // A lookup's failure is never passed off as a worse chain, or as there being none.
   claim if succeeds or fails NoChain(_) { ask never failed and ask_second never failed }
 
   // Nor is an entry that the second lookup lists under a system where it doesn't arrive.
   claim if succeeds or fails NoChain(_) {
-    every ask_second(system, _) returned listed { all_arrive_at(listed, system) }
-  }
-
-  claim if fails Misfiled(problem) {
-    arriving(problem.system) returns listed and is_first_misfiled(problem, listed)
+    every ask_second(system, _, _) returned listed { all_arrive_at(listed, system) }
   }
 
   var search = Search.new(source, point)
@@ -207,7 +209,7 @@ fn best_chain<E>(
       search.has_settled(system) and system != search.current
     }
 
-    invariant every ask_second(system, _) returned listed {
+    invariant every ask_second(system, _, _) returned listed {
       search.has_settled(system) and system != search.current and all_arrive_at(listed, system)
     }
 
@@ -236,7 +238,7 @@ fn best_chain<E>(
     }
 
     search.expand(ask(search.current, leaving))
-    search.expand_backward(ask_second(search.current, arriving))
+    search.expand_backward(ask_second(search.current, arriving, check))
     if not search.advance() {
       prove every hop: Hop {
         if search.has_settled(hop.from) and is_listed(hop, leaving, arriving) {
@@ -268,7 +270,7 @@ fn best_chain<E>(
       // The first lookup alone can't tell a mistyped target from one that nothing leaves.
       if has_second_lookup {
         from_target = ask(target, leaving)
-        to_target = ask_second(target, arriving)
+        to_target = ask_second(target, arriving, check)
         problem.is_target_unknown =
           from_target.is_empty() and to_target.is_empty() and not problem.reports_hop_to_target()
       }
@@ -346,20 +348,26 @@ fn ask<E>(system: Str, leaving: fn(Str) -> List<Transformation> fails E) -> List
 }
 
 // The same for the second lookup, whose answer has to be about the system that it was asked about.
-fn ask_second<E>(system: Str, arriving: fn(Str) -> List<Published> fails E) -> List<Published>
-    fails Misfiled | E {
+fn ask_second<E>(
+  system: Str,
+  arriving: fn(Str) -> List<Published> fails E,
+  check: fn(Str, [Published]) fails E,
+) -> List<Published> fails E {
   claim succeeds == (arriving(system) returns listed and all_arrive_at(listed, system))
   claim if succeeds { arriving(system) returns listed and result == listed }
-  claim if fails Misfiled(problem) {
-    problem.system == system
-      and arriving(system) returns listed
-      and is_first_misfiled(problem, listed)
-  }
 
   answer = arriving(system)
+  check(system, answer)
+  answer
+}
+
+fn refuse_misfiled(system: Str, answer: [Published]) fails Misfiled {
+  claim succeeds == all_arrive_at(answer, system)
+  claim if fails Misfiled(problem) {
+    problem.system == system and is_first_misfiled(problem, answer)
+  }
+
   if answer.first_where(entry => entry.transformation.to != system) is some(published) {
     fail Misfiled { system, published }
   }
-
-  answer
 }
