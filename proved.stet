@@ -31,7 +31,7 @@ fn Catalogue.look_up_arrivals(self, system: Str) -> List<Published> fails Unread
   arriving.get(system) else []
 }
 
-// The first seven claims are about what would hurt a surveyor, and use none of the words in
+// The first eight claims are about what would hurt a surveyor, and use none of the words in
 // rules.stet.
 pub fn plan_in(catalogue: Catalogue, source: Str, target: Str, point: Point) -> Chain
     fails NoChain | Misfiled | Unreadable {
@@ -77,6 +77,17 @@ pub fn plan_in(catalogue: Catalogue, source: Str, target: Str, point: Point) -> 
       problem.one_way.is_empty()
         and not problem.is_target_unknown
         and every rejection in problem.rejected { not rejection.hop.is_backward }
+    }
+  }
+
+  // One who passes a second lookup is told if the catalogue has never heard of the target.
+  claim if fails NoChain(problem) {
+    if catalogue.arriving is some(arriving)
+        and not arriving.has(target)
+        and not catalogue.leaving.has(target)
+        and problem.rejected.is_empty()
+        and problem.one_way.is_empty() {
+      problem.is_target_unknown
     }
   }
 
