@@ -34,9 +34,8 @@ They all hold whether or not hops may run backward, and for a way home as for a 
 - The caller supplies a figure for an unknown accuracy. A 0 counts as exact.
 - In planning, forward hops come only from the first lookup, and backward hops only from the second,
   even if the two disagree. A transformation's area of use is the same both ways.
-- An entry is misfiled if the second lookup lists it under a system where it doesn't arrive. Planning
-  fails at the first one in an answer, and asks nothing more, even if the entry is one-way or excludes
-  the point, or the answer is to the last question, about the target.
+- Every answer of the second lookup is checked for misfiled entries, even the last one, about the
+  target. Nothing more is asked once one is found.
 - Systems are asked about in the order of their best chains. If two are reached with the same error,
   hops, one-way hops and backward hops, by the same code from the same system, the lower one comes
   first.
@@ -83,7 +82,6 @@ They all hold whether or not hops may run backward, and for a way home as for a 
 ### The way home
 - It has the chain's transformations in the opposite order, each run the other way, even where
   planning the return would find a more accurate chain. A chain with no hops retraces to itself.
-- A chain with a one-way transformation has no way home.
 - Each hop goes home by the entry that it was planned from. That entry alone says whether it can, and
   how accurately, whatever the other lookup or another entry with the same code says.
 - With no gap, `NoWayHome` has every one-way transformation of the chain, in the order that the way
