@@ -4,18 +4,18 @@ import datum_chain {
   Area, Chain, Hop, Millimetres, NoChain, OneWay, Point, Published, Transformation,
 }
 import ./catalogues {
-  arriving, europe, failure_both_ways, further_north, here, hop, leaving, paris, plan_both_ways,
-  plan_in, shown, with_backward,
+  arriving, entry, failure_both_ways, forward, leaving, north_of_paris, paris, plan_both_ways,
+  plan_in, shown,
 }
 
 const britain = Area { south: 49_000_000, north: 61_000_000, west: -9_000_000, east: 2_000_000 }
 const london = Point { latitude: 51_500_000, longitude: -120_000 }
 
-const datums: List<Hop> = [
-  with_backward(hop("ostn15", "OSGB36", "ETRS89", 30, britain), 40),
-  with_backward(hop("helmert", "OSGB36", "WGS84", 2000, britain), 2000),
-  with_backward(hop("null", "ETRS89", "WGS84", 1000, europe), 1000),
-  hop("mean", "ED50", "WGS84", 10_000, europe),
+const datums: List<Published> = [
+  entry("ostn15", "OSGB36", "ETRS89", 30, backward_mm: 40, area: britain),
+  entry("helmert", "OSGB36", "WGS84", 2000, backward_mm: 2000, area: britain),
+  entry("null", "ETRS89", "WGS84", 1000, backward_mm: 1000),
+  entry("mean", "ED50", "WGS84", 10_000),
 ]
 
 const outside_britain = "the point is southeast of its area of use, 49°N to 61°N and 9°W to 2°E"
@@ -42,7 +42,7 @@ test "a backward hop has its published code, and its systems and accuracy as tra
 
 test "the published way is still forward" {
   expect plan_both_ways(datums, "OSGB36", "WGS84", london)
-    == Chain { hops: [datums[0], datums[2]], accuracy_mm: 1030 }
+    == Chain { hops: [forward(datums[0]), forward(datums[2])], accuracy_mm: 1030 }
 }
 
 test "without a second lookup, nothing runs backward" {
@@ -58,7 +58,7 @@ test "a chain may mix directions" {
 }
 
 test "a backward hop is rejected for its area, like a forward one" {
-  expect "{failure_both_ways(datums, "ED50", "OSGB36", paris)}"
+  expect "{failure_both_ways(datums, "ED50", "OSGB36")}"
     == "no chain from ED50 to OSGB36 for this point"
       + "; rejected WGS84 -> OSGB36 by helmert reversed (2000 mm): {outside_britain}"
       + "; rejected ETRS89 -> OSGB36 by ostn15 reversed (40 mm): {outside_britain}"
@@ -70,12 +70,12 @@ test "a one-way transformation is reported, and the point isn't blamed for it" {
   problem = failure_both_ways(datums, "OSGB36", "ED50", london)
   expect "{problem}" == "no chain from OSGB36 to ED50{mean_is_one_way}"
 
-  mean = OneWay { published: Published { from: "ED50", transformation: datums[3].transformation } }
+  mean = OneWay { published: datums[3] }
   expect problem == NoChain { source: "OSGB36", target: "ED50", rejected: [], one_way: [mean] }
 }
 
 test "one-way transformations come after the hops that an area rejected" {
-  expect "{failure_both_ways(datums, "WGS84", "ED50", paris)}"
+  expect "{failure_both_ways(datums, "WGS84", "ED50")}"
     == "no chain from WGS84 to ED50 for this point"
       + "; rejected WGS84 -> OSGB36 by helmert reversed (2000 mm): {outside_britain}"
       + "; rejected ETRS89 -> OSGB36 by ostn15 reversed (40 mm): {outside_britain}"
@@ -84,12 +84,12 @@ test "one-way transformations come after the hops that an area rejected" {
 
 test "a one-way transformation is only reported if that alone keeps the point from a system" {
   catalogue = [
-    hop("ab", "A", "B", 1),
-    hop("to-b", "Z", "B", 1),
-    hop("from-a-system-that's-reached-later", "B", "A", 1),
-    hop("for-elsewhere", "Z", "A", 1, further_north),
-    hop("out-of-reach", "Z", "Y", 1),
-    hop("to-a", "Y", "A", 1),
+    entry("ab", "A", "B", 1),
+    entry("to-b", "Z", "B", 1),
+    entry("from-a-system-that's-reached-later", "B", "A", 1),
+    entry("for-elsewhere", "Z", "A", 1, area: north_of_paris),
+    entry("out-of-reach", "Z", "Y", 1),
+    entry("to-a", "Y", "A", 1),
   ]
 
   problem = failure_both_ways(catalogue, "A", "Z")
@@ -98,23 +98,23 @@ test "a one-way transformation is only reported if that alone keeps the point fr
 }
 
 test "both kinds count toward the ten, and the point is blamed even for a hop that isn't shown" {
-  elsewhere = hop("ab", "A", "B", 1, further_north)
-  one_way = List.filled_by(10, i => hop("{i}", "Z", "A", 1))
-  reasons = one_way.map(entry => {
-    "; rejected A -> Z by {entry.transformation.code} reversed: it can't be run backward"
+  elsewhere = entry("ab", "A", "B", 1, area: north_of_paris)
+  one_way = List.filled_by(10, i => entry("{i}", "Z", "A", 1))
+  reasons = one_way.map(published => {
+    "; rejected A -> Z by {published.transformation.code} reversed: it can't be run backward"
   })
 
   expect "{failure_both_ways(one_way + [elsewhere], "A", "Z")}"
     == "no chain from A to Z for this point{reasons.join("")}; and 1 more"
-  expect "{failure_both_ways(one_way + [hop("ya", "Y", "A", 1)], "A", "Z")}"
+  expect "{failure_both_ways(one_way + [entry("ya", "Y", "A", 1)], "A", "Z")}"
     == "no chain from A to Z{reasons.join("")}; and 1 more"
 }
 
 test "of more than ten, each group has the hops that an area rejected first" {
-  catalogue = List.filled(9, hop("1", "Y", "A", 1)) + [
-    hop("2", "Z", "A", 1),
-    hop("3", "A", "B", 1, further_north),
-    hop("4", "A", "Z", 1, further_north),
+  catalogue = List.filled(9, entry("1", "Y", "A", 1)) + [
+    entry("2", "Z", "A", 1),
+    entry("3", "A", "B", 1, area: north_of_paris),
+    entry("4", "A", "Z", 1, area: north_of_paris),
   ]
 
   problem = failure_both_ways(catalogue, "A", "Z")
@@ -126,70 +126,76 @@ test "of more than ten, each group has the hops that an area rejected first" {
 }
 
 test "a mistyped target isn't blamed on the point, though the failure keeps its rejections" {
-  problem = failure_both_ways(datums, "ED50", "WSG84", paris)
+  problem = failure_both_ways(datums, "ED50", "WSG84")
   expect problem.is_target_unknown
   expect "{problem}" == "no chain from ED50 to WSG84: the catalogue doesn't know WSG84"
-  expect problem.rejected == failure_both_ways(datums, "ED50", "OSGB36", paris).rejected
-  expect failure_both_ways(datums, "WGS84", "WSG84", paris).one_way.size == 1
+  expect problem.rejected == failure_both_ways(datums, "ED50", "OSGB36").rejected
+  expect failure_both_ways(datums, "WGS84", "WSG84").one_way.size == 1
 }
 
 test "a target is known if either lookup lists anything for it" {
-  catalogue = [each(hop("yz", "Y", "Z", 1, further_north), hop("zy", "Z", "Y", 1))]
+  catalogue = [each(entry("yz", "Y", "Z", 1, area: north_of_paris), entry("zy", "Z", "Y", 1))]
   expect "{failure_both_ways(catalogue, "A", "Z")}"
     == "no chain from A to Z: the catalogue doesn't link them"
 }
 
 test "a target is known if a reported hop ends there, though neither lookup lists anything" {
-  forward = [hop("az", "A", "Z", 1, further_north)]
+  first = [entry("az", "A", "Z", 1, area: north_of_paris)]
   expect datum_chain.plan_both_ways(
     "A",
     "Z",
-    here,
-    system => leaving(forward, system),
+    paris,
+    system => leaving(first, system),
     _ => [],
   ) fails NoChain { is_target_unknown: false, .. }
 
-  backward = [each(hop("za", "Z", "A", 1), with_backward(hop("za", "Z", "A", 1, further_north), 1))]
+  second = [
+    each(entry("za", "Z", "A", 1), entry("za", "Z", "A", 1, backward_mm: 1, area: north_of_paris)),
+  ]
   expect datum_chain.plan_both_ways(
     "A",
     "Z",
-    here,
+    paris,
     _ => [],
-    system => arriving(backward, system),
+    system => arriving(second, system),
   ) fails NoChain { is_target_unknown: false, .. }
 }
 
-fn a_to_b(catalogue: [Hop]) -> Text { shown(plan_both_ways(catalogue, "A", "B", paris)) }
+fn a_to_b(catalogue: [Published]) -> Text { shown(plan_both_ways(catalogue, "A", "B")) }
 
-fn b_to_a(backward_accuracy_mm: Millimetres) -> Hop {
-  with_backward(hop("a", "B", "A", 9, europe), backward_accuracy_mm)
+fn b_to_a(backward_accuracy_mm: Millimetres) -> Published {
+  entry("a", "B", "A", 9, backward_mm: backward_accuracy_mm)
 }
 
 test "fewer backward hops count before the code, and after the error and the hops" {
-  z = with_backward(hop("z", "A", "B", 5, europe), 7)
+  z = entry("z", "A", "B", 5, backward_mm: 7)
   expect a_to_b([z, b_to_a(5)]) == "A -> B by z (5 mm)"
   expect a_to_b([z, b_to_a(4)]) == "A -> B by a reversed (4 mm)"
-  expect a_to_b([hop("1", "A", "C", 2, europe), hop("2", "C", "B", 3, europe), b_to_a(5)])
+  expect a_to_b([entry("1", "A", "C", 2), entry("2", "C", "B", 3), b_to_a(5)])
     == "A -> B by a reversed (5 mm)"
 }
 
 test "of a transformation's entries, the most accurate backward wins, in any order" {
-  one_way = hop("t", "A", "B", 5, europe)
-  var catalogue: List<Hop> = [one_way, with_backward(one_way, 7), with_backward(one_way, 6)]
+  best = entry("t", "A", "B", 5, backward_mm: 6)
+  var catalogue: List<Published> = [
+    entry("t", "A", "B", 5),
+    entry("t", "A", "B", 5, backward_mm: 7),
+    best,
+  ]
   catalogue.rotate_left(each(0..3))
   if each(false, true) { catalogue.reverse() }
-  expect plan_both_ways(catalogue, "A", "B", paris).hops == [with_backward(one_way, 6)]
+  expect plan_both_ways(catalogue, "A", "B").hops == [forward(best)]
 }
 
-fn hub() -> List<Hop> {
+fn hub() -> List<Published> {
   List.filled_by(
     1200,
-    i => with_backward(hop("t{i + 1}", "S{i + 1}", "WGS84", 1000, britain), 1000),
+    i => entry("t{i + 1}", "S{i + 1}", "WGS84", 1000, backward_mm: 1000, area: britain),
   )
 }
 
 test "a hub's failure holds every rejection, and shows the one for the target first" {
-  problem = failure_both_ways(hub(), "WGS84", "S700", paris)
+  problem = failure_both_ways(hub(), "WGS84", "S700")
   rejections = List.filled_by(1200, i => {
     "WGS84 -> S{i + 1} by t{i + 1} reversed (1000 mm): {outside_britain}"
   })
@@ -224,5 +230,6 @@ fn plan_with_hub_down(source: Str, target: Str) -> Chain {
 
 test "the second lookup's failure reaches the caller, unless the chain is found first" {
   expect plan_with_hub_down("ED50", "OSGB36") fails Down { system: "WGS84" }
-  expect plan_with_hub_down("ED50", "WGS84") == Chain { hops: [datums[3]], accuracy_mm: 10_000 }
+  expect plan_with_hub_down("ED50", "WGS84")
+    == Chain { hops: [forward(datums[3])], accuracy_mm: 10_000 }
 }

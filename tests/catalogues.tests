@@ -1,10 +1,9 @@
-// Small catalogues for the tests, each a list of hops.
+// Small catalogues for the tests. Unless a test says otherwise, the point is in Paris and every
+// area is Europe.
 
 import datum_chain { Area, Chain, Hop, Millimetres, NoChain, Point, Published, Transformation }
 
-pub const here = Point { latitude: 5, longitude: 5 }
-pub const nearby = Area { south: 0, north: 10, west: 0, east: 10 }
-pub const further_north = Area { south: 6, north: 10, west: 0, east: 10 }
+pub const paris = Point { latitude: 48_850_000, longitude: 2_350_000 }
 
 pub const europe = Area {
   south: 34_000_000,
@@ -13,42 +12,44 @@ pub const europe = Area {
   east: 32_000_000,
 }
 
-pub const paris = Point { latitude: 48_850_000, longitude: 2_350_000 }
+pub const north_of_paris = Area { ..europe, south: 50_000_000 }
 
-pub fn hop(code: Str, from: Str, to: Str, accuracy_mm: Millimetres, area: Area = nearby) -> Hop {
-  Hop { from, transformation: Transformation { code, to, accuracy_mm, area } }
-}
-
-// The same entry, with that accuracy when it's run backward.
-pub fn with_backward(entry: Hop, backward_accuracy_mm: Millimetres?) -> Hop {
-  Hop { ..entry, transformation: Transformation { ..entry.transformation, backward_accuracy_mm } }
-}
-
-pub fn in_europe(
+// A catalogue is a list of these. An entry with no `backward_mm` is one-way.
+pub fn entry(
   code: Str,
   from: Str,
   to: Str,
-  forward_mm: Millimetres,
-  backward_mm: Millimetres?,
-) -> Hop {
-  with_backward(hop(code, from, to, forward_mm, europe), backward_mm)
+  accuracy_mm: Millimetres,
+  backward_mm: Millimetres? = none,
+  area: Area = europe,
+) -> Published {
+  transformation = Transformation { code, to, accuracy_mm, area, backward_accuracy_mm: backward_mm }
+  Published { from, transformation }
 }
 
-pub fn leaving(catalogue: [Hop], system: Str) -> List<Transformation> {
-  catalogue.filter(entry => entry.from == system).map(entry => entry.transformation)
+// The hop that runs an entry as it's published.
+pub fn forward(published: Published) -> Hop {
+  Hop { from: published.from, transformation: published.transformation }
 }
 
-pub fn plan_in(catalogue: [Hop], source: Str, target: Str, point: Point = here) -> Chain {
+pub fn leaving(catalogue: [Published], system: Str) -> List<Transformation> {
+  catalogue.filter(published => published.from == system).map(published => published.transformation)
+}
+
+pub fn arriving(catalogue: [Published], system: Str) -> List<Published> {
+  catalogue.filter(published => published.transformation.to == system)
+}
+
+pub fn plan_in(catalogue: [Published], source: Str, target: Str, point: Point = paris) -> Chain {
   datum_chain.plan(source, target, point, system => leaving(catalogue, system))
 }
 
-pub fn arriving(catalogue: [Hop], system: Str) -> List<Published> {
-  catalogue
-    .filter(entry => entry.transformation.to == system)
-    .map(entry => Published { from: entry.from, transformation: entry.transformation })
-}
-
-pub fn plan_both_ways(catalogue: [Hop], source: Str, target: Str, point: Point = here) -> Chain {
+pub fn plan_both_ways(
+  catalogue: [Published],
+  source: Str,
+  target: Str,
+  point: Point = paris,
+) -> Chain {
   datum_chain.plan_both_ways(
     source,
     target,
@@ -59,10 +60,10 @@ pub fn plan_both_ways(catalogue: [Hop], source: Str, target: Str, point: Point =
 }
 
 pub fn failure_both_ways(
-  catalogue: [Hop],
+  catalogue: [Published],
   source: Str,
   target: Str,
-  point: Point = here,
+  point: Point = paris,
 ) -> NoChain {
   _ = plan_both_ways(catalogue, source, target, point) catch NoChain(problem) { return problem }
   panic("a chain was found")

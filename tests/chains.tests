@@ -1,26 +1,26 @@
 import datum_chain { Area, Chain, NoChain }
-import ./catalogues { codes, further_north, hop, nearby, plan_in, with_backward }
+import ./catalogues { codes, entry, europe, forward, north_of_paris, plan_in }
 
 test "two accurate hops beat one rough one" {
-  first = hop("ab", "A", "B", 100)
-  second = hop("bc", "B", "C", 200)
-  chain = plan_in([hop("ac", "A", "C", 301), second, first], "A", "C")
-  expect chain == Chain { hops: [first, second], accuracy_mm: 300 }
+  first = entry("ab", "A", "B", 100)
+  second = entry("bc", "B", "C", 200)
+  chain = plan_in([entry("ac", "A", "C", 301), second, first], "A", "C")
+  expect chain == Chain { hops: [forward(first), forward(second)], accuracy_mm: 300 }
 }
 
 test "a hop whose area excludes the point isn't used, however accurate it is" {
-  catalogue = [hop("local", "A", "B", 1, further_north), hop("wide", "A", "B", 5000)]
+  catalogue = [entry("local", "A", "B", 1, area: north_of_paris), entry("wide", "A", "B", 5000)]
   expect codes(plan_in(catalogue, "A", "B")) == "wide"
 }
 
 test "of two chains with the same error, the one with fewer hops wins" {
   // The longer chain is the first to get to its last hop.
   catalogue = [
-    hop("1", "A", "B", 0),
-    hop("2", "B", "C", 0),
-    hop("3", "C", "Z", 10),
-    hop("4", "A", "D", 9),
-    hop("5", "D", "Z", 1),
+    entry("1", "A", "B", 0),
+    entry("2", "B", "C", 0),
+    entry("3", "C", "Z", 10),
+    entry("4", "A", "D", 9),
+    entry("5", "D", "Z", 1),
   ]
 
   expect codes(plan_in(catalogue, "A", "Z")) == "4 5"
@@ -28,10 +28,10 @@ test "of two chains with the same error, the one with fewer hops wins" {
 
 test "a full tie goes to the lower code on the last hop, whatever the catalogue's order" {
   catalogue = [
-    hop("1", "A", "B", 1),
-    hop("4", "B", "Z", 2),
-    hop("2", "A", "C", 2),
-    hop("3", "C", "Z", 1),
+    entry("1", "A", "B", 1),
+    entry("4", "B", "Z", 2),
+    entry("2", "A", "C", 2),
+    entry("3", "C", "Z", 1),
   ]
 
   expect codes(plan_in(catalogue, "A", "Z")) == "2 3"
@@ -41,10 +41,10 @@ test "a full tie goes to the lower code on the last hop, whatever the catalogue'
 test "if the last hops share a code, the one that leaves the lower system wins" {
   // C is reached first, and by the lower code, and its hop's area would win too.
   catalogue = [
-    hop("1", "A", "C", 1),
-    hop("t", "C", "Z", 2, Area { ..nearby, south: -1 }),
-    hop("2", "A", "B", 2),
-    hop("t", "B", "Z", 1),
+    entry("1", "A", "C", 1),
+    entry("t", "C", "Z", 2, area: Area { ..europe, south: 0 }),
+    entry("2", "A", "B", 2),
+    entry("t", "B", "Z", 1),
   ]
 
   expect codes(plan_in(catalogue, "A", "Z")) == "2 t"
@@ -52,65 +52,71 @@ test "if the last hops share a code, the one that leaves the lower system wins" 
 }
 
 test "of a transformation's areas, the lower south wins, and then north, west and east" {
+  Area { south, north, west, east } = europe
+
   // The edges after the one that decides would each choose the other area.
   lower = each(
-    Area { south: -1, north: 11, west: 1, east: 11 },
-    Area { south: 0, north: 9, west: 1, east: 11 },
-    Area { south: 0, north: 10, west: -1, east: 11 },
-    Area { south: 0, north: 10, west: 0, east: 9 },
+    Area { south: south - 1, north: north + 1, west: west + 1, east: east + 1 },
+    Area { south, north: north - 1, west: west + 1, east: east + 1 },
+    Area { south, north, west: west - 1, east: east + 1 },
+    Area { south, north, west, east: east - 1 },
   )
 
-  winner = hop("t", "A", "B", 5, lower)
-  loser = hop("t", "A", "B", 5, nearby)
-  expect plan_in([winner, loser], "A", "B").hops == [winner]
-  expect plan_in([loser, winner], "A", "B").hops == [winner]
+  winner = entry("t", "A", "B", 5, area: lower)
+  loser = entry("t", "A", "B", 5)
+  expect plan_in([winner, loser], "A", "B").hops == [forward(winner)]
+  expect plan_in([loser, winner], "A", "B").hops == [forward(winner)]
 }
 
 test "of hops that are level on all that, the more accurate in its unused direction wins" {
-  level = hop("t", "A", "B", 5)
-  winner = with_backward(level, each(0, 6, Int.max_value() - 1))
-  loser = each(level, with_backward(level, Int.max_value()))
-  expect plan_in([winner, loser], "A", "B").hops == [winner]
-  expect plan_in([loser, winner], "A", "B").hops == [winner]
+  winner = entry("t", "A", "B", 5, backward_mm: each(0, 6, Int.max_value() - 1))
+  loser = entry("t", "A", "B", 5, backward_mm: each(none, some(Int.max_value())))
+  expect plan_in([winner, loser], "A", "B").hops == [forward(winner)]
+  expect plan_in([loser, winner], "A", "B").hops == [forward(winner)]
 }
 
 test "a one-way hop comes after even the roughest that can be run backward" {
-  one_way = hop("t", "A", "B", 5)
-  roughest = with_backward(one_way, Int.max_value())
-  expect plan_in([one_way, roughest], "A", "B").hops == [roughest]
-  expect plan_in([roughest, one_way], "A", "B").hops == [roughest]
+  one_way = entry("t", "A", "B", 5)
+  roughest = entry("t", "A", "B", 5, backward_mm: Int.max_value())
+  expect plan_in([one_way, roughest], "A", "B").hops == [forward(roughest)]
+  expect plan_in([roughest, one_way], "A", "B").hops == [forward(roughest)]
 }
 
 test "the unused direction counts only after the area" {
-  winner = with_backward(hop("t", "A", "B", 5, Area { ..nearby, east: 9 }), 7)
-  expect plan_in([with_backward(hop("t", "A", "B", 5), 0), winner], "A", "B").hops == [winner]
+  winner = entry("t", "A", "B", 5, backward_mm: 7, area: Area { ..europe, east: 9_000_000 })
+  expect plan_in([entry("t", "A", "B", 5, backward_mm: 0), winner], "A", "B").hops
+    == [forward(winner)]
 }
 
 test "loops that add no error aren't followed" {
   catalogue = [
-    hop("aa", "A", "A", 0),
-    hop("ab", "A", "B", 0),
-    hop("ba", "B", "A", 0),
-    hop("bb", "B", "B", 0),
-    hop("bc", "B", "C", 7),
+    entry("aa", "A", "A", 0),
+    entry("ab", "A", "B", 0),
+    entry("ba", "B", "A", 0),
+    entry("bb", "B", "B", 0),
+    entry("bc", "B", "C", 7),
   ]
 
   expect codes(plan_in(catalogue, "A", "C")) == "ab bc"
 }
 
 test "a system needs no hops to get to itself" {
-  catalogue = [hop("ab", "A", "B", 0), hop("ba", "B", "A", 0)]
+  catalogue = [entry("ab", "A", "B", 0), entry("ba", "B", "A", 0)]
   system = each("A", "unlisted")
   expect plan_in(catalogue, system, system) == Chain { hops: [], accuracy_mm: 0 }
 }
 
 test "a transformation isn't run backward" {
-  entry = with_backward(hop("ab", "A", "B", 1), each(none, some(1)))
-  expect plan_in([entry], "B", "A") fails NoChain { .. }
+  ab = entry("ab", "A", "B", 1, backward_mm: each(none, some(1)))
+  expect plan_in([ab], "B", "A") fails NoChain { .. }
 }
 
 test "the largest accuracies add up exactly" {
   worst = Int.max_value()
-  catalogue = [hop("ab", "A", "B", worst), hop("bc", "B", "C", worst), hop("cd", "C", "D", worst)]
+  catalogue = [
+    entry("ab", "A", "B", worst),
+    entry("bc", "B", "C", worst),
+    entry("cd", "C", "D", worst),
+  ]
   expect plan_in(catalogue, "A", "D").accuracy_mm == i128(worst) * 3
 }

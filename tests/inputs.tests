@@ -3,7 +3,7 @@
 import datum_chain { Area, Latitude, Longitude, Millimetres, NoChain }
 import sim
 import tasks
-import ./catalogues { hop, plan_in }
+import ./catalogues { entry, plan_in }
 
 test "a latitude runs from pole to pole, and no further" {
   sign = each(1, -1)
@@ -31,7 +31,7 @@ test "an area's south can't be above its north" {
 }
 
 test "systems' codes are compared exactly" {
-  catalogue = [hop("1", "A", "EPSG:4326", 1), hop("2", "EPSG:4326", "Z", 1)]
+  catalogue = [entry("1", "A", "EPSG:4326", 1), entry("2", "EPSG:4326", "Z", 1)]
   other = each("epsg:4326", "EPSG:4326 ", "EPSG:432", "")
   expect plan_in(catalogue, "A", other) fails NoChain { .. }
   expect plan_in(catalogue, other, "Z") fails NoChain { .. }

@@ -1,11 +1,11 @@
 // A second lookup that lists an entry under a system where it doesn't arrive.
 
-import datum_chain { Area, Chain, Hop, Misfiled }
-import ./catalogues { arriving, hop, in_europe, leaving, paris, shown }
+import datum_chain { Area, Chain, Misfiled, Published }
+import ./catalogues { arriving, entry, leaving, paris, shown }
 
-const datums: List<Hop> = [
-  in_europe("ostn15", "OSGB36", "ETRS89", 30, 40),
-  in_europe("rough", "ETRS89", "OSGB36", 5000, 5000),
+const datums: List<Published> = [
+  entry("ostn15", "OSGB36", "ETRS89", 30, backward_mm: 40),
+  entry("rough", "ETRS89", "OSGB36", 5000, backward_mm: 5000),
 ]
 
 fn plan_ignoring_case(source: Str, target: Str) -> Chain {
@@ -40,11 +40,14 @@ test "one lookup alone can't show a code in the wrong case" {
   expect shown(chain) == "etrs89 -> OSGB36 by rough (5000 mm)"
 }
 
-const line: List<Hop> = [in_europe("p", "A", "B", 1, 1), in_europe("q", "B", "C", 1, 1)]
+const line: List<Published> = [
+  entry("p", "A", "B", 1, backward_mm: 1),
+  entry("q", "B", "C", 1, backward_mm: 1),
+]
 
-const strays: List<Hop> = [
-  hop("x", "C", "D", 1, Area { south: 0, north: 1_000_000, west: 0, east: 1_000_000 }),
-  in_europe("y", "C", "D", 1, 1),
+const strays: List<Published> = [
+  entry("x", "C", "D", 1, area: Area { south: 0, north: 1_000_000, west: 0, east: 1_000_000 }),
+  entry("y", "C", "D", 1, backward_mm: 1),
 ]
 
 fn plan_with_strays_under_b(target: Str) -> Chain {
@@ -53,13 +56,13 @@ fn plan_with_strays_under_b(target: Str) -> Chain {
     target,
     paris,
     system => leaving(line, system),
-    system => arriving(line, system) + if system == "B" { arriving(strays, "D") } else { [] },
+    system => arriving(line, system) + if system == "B" { strays } else { [] },
   )
 }
 
 test "the first misfiled entry is named, even if it's one-way and excludes the point" {
   expect plan_with_strays_under_b("C") fails Misfiled(problem)
-    and problem == Misfiled { system: "B", published: arriving(strays, "D")[0] }
+    and problem == Misfiled { system: "B", published: strays[0] }
     and "{problem}" == "the second lookup lists x under B, but it arrives at D"
 }
 

@@ -6,7 +6,7 @@ import datum_chain {
   Transformation,
 }
 import random
-import ./catalogues { arriving, hop, leaving, with_backward }
+import ./catalogues { arriving, entry, forward, leaving }
 
 // The world is a coarse grid, so that points often fall on edges, poles and the antimeridian.
 const grid = 45_000_000
@@ -29,17 +29,11 @@ fn covers(area: Area, point: Point) -> Bool {
 }
 
 // The hops that undo those entries that give a backward accuracy.
-fn backward_hops(entries: [Hop]) -> List<Hop> {
-  entries.filter_map(entry => {
-    published = entry.transformation
-    back = hop(
-      published.code,
-      published.to,
-      entry.from,
-      try published.backward_accuracy_mm,
-      published.area,
-    )
-    Hop { ..with_backward(back, published.accuracy_mm), is_backward: true }
+fn backward_hops(entries: [Published]) -> List<Hop> {
+  entries.filter_map(Published { from, transformation } => {
+    Transformation { code, to, accuracy_mm, area, backward_accuracy_mm } = transformation
+    back = entry(code, to, from, try backward_accuracy_mm, backward_mm: accuracy_mm, area: area)
+    Hop { ..forward(back), is_backward: true }
   })
 }
 
@@ -100,8 +94,8 @@ data Unreadable { lookup: Lookup, system: Text }
 // The first lookup reads `catalogue`, and any second one reads `second_catalogue`. They fail as
 // `unreadable` says, which shows what's asked first. The second also lists the `misfiled` entries.
 data Request {
-  catalogue: List<Hop>,
-  second_catalogue: List<Hop>?,
+  catalogue: List<Published>,
+  second_catalogue: List<Published>?,
   source: Text,
   target: Text,
   point: Point,
@@ -121,15 +115,15 @@ fn Request.fail_if_second_is_faulty(self, system: Str) {
 
 type Outcome =
   | found(Chain)
-  | no_chain(rejected: List<Hop>, one_way: List<Hop>, is_target_unknown: Bool)
+  | no_chain(rejected: List<Hop>, one_way: List<Published>, is_target_unknown: Bool)
   | unreadable(Unreadable)
   | misfiled(Misfiled)
 
 fn expected_outcome(request: Request) -> Outcome {
   Request { catalogue, second_catalogue, source, target, point, .. } = request
-  all_hops = catalogue + backward_hops(second_catalogue else [])
+  all_hops = catalogue.map(forward) + backward_hops(second_catalogue else [])
   chains = best_chains(all_hops, source, point)
-  var rejected = List<Hop>(), one_way = List<Hop>()
+  var rejected = List<Hop>(), one_way = List<Published>()
   for hops in chains {
     system = end_of(source, hops)
     if system == target { return :found(Chain { hops, accuracy_mm: error_of(hops) }) }
@@ -151,7 +145,7 @@ fn expected_outcome(request: Request) -> Outcome {
   request.fail_if_unreadable(:first, target)
   request.fail_if_second_is_faulty(target)
   is_known = (catalogue + one_way).any(entry => entry.from == target)
-    or (published + rejected).any(entry => entry.transformation.to == target)
+    or (published.map(forward) + rejected).any(entry => entry.transformation.to == target)
 
   :no_chain(rejected, one_way, not is_known)
 }
@@ -181,10 +175,7 @@ fn Request.plan(self) -> Chain {
 fn actual_outcome(request: Request) -> Outcome {
   chain = request.plan() catch NoChain(problem) {
     expect problem.source == request.source and problem.target == request.target
-    one_way = problem.one_way.map(OneWay { published } => {
-      Hop { from: published.from, transformation: published.transformation }
-    })
-
+    one_way = problem.one_way.map(OneWay { published } => published)
     rejected = problem.rejected.map(rejection => rejection.hop)
     return :no_chain(rejected, one_way, problem.is_target_unknown)
   }
@@ -235,16 +226,16 @@ fn random_backward_accuracy(edit rng: random.Rng) -> Millimetres? {
 
 // Accuracies are small, so that ties are common. Some transformations have a second area of use or
 // backward accuracy, and some entries are listed twice.
-fn random_catalogue(edit rng: random.Rng, size_limit: Int) -> List<Hop> {
-  var catalogue = List<Hop>()
+fn random_catalogue(edit rng: random.Rng, size_limit: Int) -> List<Published> {
+  var catalogue = List<Published>()
   for _ in 0..rng.below(size_limit) {
     code = codes[rng.below(codes.size)]
     from = random_system(edit rng)
     to = random_system(edit rng)
     accuracy_mm = rng.below(4)
     for _ in 0..if rng.below(4) == 0 { 2 } else { 1 } {
-      entry = hop(code, from, to, accuracy_mm, random_area(edit rng))
-      catalogue.push(with_backward(entry, random_backward_accuracy(edit rng)))
+      area = random_area(edit rng)
+      catalogue.push(entry(code, from, to, accuracy_mm, random_backward_accuracy(edit rng), area))
     }
 
     if rng.below(8) == 0 { catalogue.push(catalogue[rng.below(catalogue.size)]) }
@@ -311,10 +302,10 @@ test "it agrees on 2,000 more with a second lookup, which sometimes reads anothe
 
 // Entries of any kind, each under some system other than the one where it arrives.
 fn random_misfiled(edit rng: random.Rng) -> List<Misfiled> {
-  random_catalogue(edit rng, 6).filter_map(Hop { from, transformation, .. } => {
+  random_catalogue(edit rng, 6).filter_map(published => {
     system = random_system(edit rng)
-    if system == transformation.to { return none }
-    Misfiled { system, published: Published { from, transformation } }
+    if system == published.transformation.to { return none }
+    Misfiled { system, published }
   })
 }
 
@@ -346,9 +337,13 @@ test "it agrees on which misfiled entry or failure is met first, on 2,000 more" 
 }
 
 // A hop goes home as the entry that it undid, or else by undoing its own entry.
-fn expected_hop_home(step: Hop, published: [Hop]) -> Hop? {
-  if not step.is_backward { return backward_hops([step]).first() }
-  published.first_where(entry => backward_hops([entry]) == [step])
+fn expected_hop_home(step: Hop, published: [Published]) -> Hop? {
+  if not step.is_backward {
+    return backward_hops([Published { from: step.from, transformation: step.transformation }])
+      .first()
+  }
+
+  published.first_where(entry => backward_hops([entry]) == [step]).map(forward)
 }
 
 test "the way home agrees with the catalogue, and retraces to the first chain, on 2,000 more" {
@@ -356,7 +351,7 @@ test "the way home agrees with the catalogue, and retraces to the first chain, o
   for _ in 0..2_000 {
     catalogue = random_catalogue(edit rng, 24)
     published = if rng.below(4) == 0 { random_catalogue(edit rng, 24) } else { catalogue }
-    second_catalogue: List<Hop>? = if rng.below(4) == 0 { none } else { published }
+    second_catalogue: List<Published>? = if rng.below(4) == 0 { none } else { published }
     point = random_point(edit rng)
     source = random_system(edit rng)
     for target in systems {

@@ -1,24 +1,18 @@
 // Retracing a chain for the way home.
 
-import datum_chain { Chain, Gap, Hop, NoWayHome, OneWay, Point, Published, Transformation, retrace }
+import datum_chain { Chain, Gap, Hop, NoWayHome, OneWay, Published, retrace }
 import ./catalogues {
-  arriving, codes, hop, in_europe, leaving, plan_both_ways, plan_in, shown, with_backward,
+  arriving, codes, entry, forward, leaving, north_of_paris, paris, plan_both_ways, plan_in, shown,
 }
 
-const norfolk = Point { latitude: 53_000_000, longitude: 1_000_000 }
-
-fn planned(catalogue: [Hop], source: Str, target: Str) -> Chain {
-  plan_both_ways(catalogue, source, target, norfolk)
-}
-
-const datums: List<Hop> = [
-  in_europe("ostn15", "OSGB36", "ETRS89", 30, 40),
-  in_europe("null", "ETRS89", "WGS84", 1000, 1000),
-  in_europe("sea", "ED50", "ETRS89", 1000, 1500),
+const datums: List<Published> = [
+  entry("ostn15", "OSGB36", "ETRS89", 30, backward_mm: 40),
+  entry("null", "ETRS89", "WGS84", 1000, backward_mm: 1000),
+  entry("sea", "ED50", "ETRS89", 1000, backward_mm: 1500),
 ]
 
 test "forward hops go home backward, whether they were planned with one lookup or two" {
-  outward = each(planned(datums, "OSGB36", "WGS84"), plan_in(datums, "OSGB36", "WGS84", norfolk))
+  outward = each(plan_both_ways(datums, "OSGB36", "WGS84"), plan_in(datums, "OSGB36", "WGS84"))
   expect outward.accuracy_mm == 1030
 
   home = retrace(outward)
@@ -28,7 +22,7 @@ test "forward hops go home backward, whether they were planned with one lookup o
 }
 
 test "a backward hop goes home forward, and the way home retraces to the first chain" {
-  outward = planned(datums, "ED50", "OSGB36")
+  outward = plan_both_ways(datums, "ED50", "OSGB36")
   expect outward.accuracy_mm == 1040
   expect shown(outward)
     == "ED50 -> ETRS89 by sea (1000 mm), ETRS89 -> OSGB36 by ostn15 reversed (40 mm)"
@@ -37,52 +31,57 @@ test "a backward hop goes home forward, and the way home retraces to the first c
   expect home.accuracy_mm == 1530
   expect shown(home)
     == "OSGB36 -> ETRS89 by ostn15 (30 mm), ETRS89 -> ED50 by sea reversed (1500 mm)"
-  expect home.hops
-    == [datums[0], Hop { ..in_europe("sea", "ETRS89", "ED50", 1500, 1000), is_backward: true }]
+  expect home.hops == [
+    forward(datums[0]),
+    Hop { ..forward(entry("sea", "ETRS89", "ED50", 1500, backward_mm: 1000)), is_backward: true },
+  ]
   expect retrace(home) == outward
 }
 
 test "a chain with no hops retraces to itself" {
-  outward = planned(datums, "ED50", "ED50")
+  outward = plan_both_ways(datums, "ED50", "ED50")
   expect outward == Chain { hops: [], accuracy_mm: 0 }
   expect retrace(outward) == outward
 }
 
 test "the way home keeps its transformation, though planning finds a more accurate one" {
-  catalogue = [in_europe("grid", "A", "B", 200, 900), in_europe("shift", "A", "B", 500, 500)]
-  outward = planned(catalogue, "A", "B")
+  catalogue = [
+    entry("grid", "A", "B", 200, backward_mm: 900),
+    entry("shift", "A", "B", 500, backward_mm: 500),
+  ]
+  outward = plan_both_ways(catalogue, "A", "B")
   expect codes(outward) == "grid"
   expect shown(retrace(outward)) == "B -> A by grid reversed (900 mm)"
-  expect shown(planned(catalogue, "B", "A")) == "B -> A by shift reversed (500 mm)"
+  expect shown(plan_both_ways(catalogue, "B", "A")) == "B -> A by shift reversed (500 mm)"
 }
 
 test "the way home keeps its transformations, though planning breaks the tie the other way" {
   catalogue = [
-    in_europe("a", "A", "C", 5, 5),
-    in_europe("z", "C", "B", 5, 5),
-    in_europe("y", "A", "D", 5, 5),
-    in_europe("b", "D", "B", 5, 5),
+    entry("a", "A", "C", 5, backward_mm: 5),
+    entry("z", "C", "B", 5, backward_mm: 5),
+    entry("y", "A", "D", 5, backward_mm: 5),
+    entry("b", "D", "B", 5, backward_mm: 5),
   ]
 
-  outward = planned(catalogue, "A", "B")
+  outward = plan_both_ways(catalogue, "A", "B")
   expect codes(outward) == "y b"
 
   home = retrace(outward)
   expect home.accuracy_mm == 10
   expect shown(home) == "B -> D by b reversed (5 mm), D -> A by y reversed (5 mm)"
-  expect shown(planned(catalogue, "B", "A"))
+  expect shown(plan_both_ways(catalogue, "B", "A"))
     == "B -> C by z reversed (5 mm), C -> A by a reversed (5 mm)"
 }
 
 test "the way home's accuracy is exact, even if it's too large for an Int" {
   worst_mm = 9_223_372_036_854_775_807
   catalogue = [
-    in_europe("p", "A", "B", 1, worst_mm),
-    in_europe("q", "B", "C", 1, worst_mm),
-    in_europe("r", "C", "D", 1, worst_mm),
+    entry("p", "A", "B", 1, backward_mm: worst_mm),
+    entry("q", "B", "C", 1, backward_mm: worst_mm),
+    entry("r", "C", "D", 1, backward_mm: worst_mm),
   ]
 
-  outward = planned(catalogue, "A", "D")
+  outward = plan_both_ways(catalogue, "A", "D")
   expect outward.accuracy_mm == 3
 
   home = retrace(outward)
@@ -92,62 +91,63 @@ test "the way home's accuracy is exact, even if it's too large for an Int" {
 }
 
 test "a one-way transformation is never run backward, nor left for another way home" {
-  mean = in_europe("mean", "ED50", "ETRS89", 900, none)
+  mean = entry("mean", "ED50", "ETRS89", 900)
   catalogue = datums + [mean]
-  outward = planned(catalogue, "ED50", "OSGB36")
+  outward = plan_both_ways(catalogue, "ED50", "OSGB36")
   expect codes(outward) == "mean ostn15"
 
-  published = Published { from: "ED50", transformation: mean.transformation }
   expect retrace(outward) fails NoWayHome(problem)
-    and problem == NoWayHome { one_way: [OneWay { published }], gap: none }
+    and problem == NoWayHome { one_way: [OneWay { published: mean }], gap: none }
     and "{problem}"
       == "the chain can't be retraced"
         + "; rejected ETRS89 -> ED50 by mean reversed: it can't be run backward"
 
-  expect codes(planned(catalogue, "OSGB36", "ED50")) == "ostn15 sea"
+  expect codes(plan_both_ways(catalogue, "OSGB36", "ED50")) == "ostn15 sea"
 }
 
 test "the failure holds every one-way transformation, last first, and its message shows ten" {
   (count, ending) = each((10, ""), (11, "; and 1 more"), (25, "; and 15 more"))
-  catalogue = List.filled_by(count, i => in_europe("t{i}", "{i}", "{i + 1}", 1, none))
+  catalogue = List.filled_by(count, i => entry("t{i}", "{i}", "{i + 1}", 1))
   reasons = List
     .filled_by(count, i => {
       "; rejected {i + 1} -> {i} by t{i} reversed: it can't be run backward"
     })
     .reversed()
 
-  expect retrace(planned(catalogue, "0", "{count}")) fails NoWayHome(problem)
+  expect retrace(plan_both_ways(catalogue, "0", "{count}")) fails NoWayHome(problem)
     and problem.one_way.map(one_way => "; rejected {one_way}") == reasons
     and "{problem}" == "the chain can't be retraced{reasons[..10].join("")}{ending}"
 }
 
 // The two lookups each list one version of a transformation.
-fn planned_from(first: Hop, second: Hop, source: Str, target: Str) -> Chain {
+fn planned_from(first: Published, second: Published, source: Str, target: Str) -> Chain {
   datum_chain.plan_both_ways(
     source,
     target,
-    norfolk,
+    paris,
     system => leaving([first], system),
     system => arriving([second], system),
   )
 }
 
 test "if the lookups disagree, a hop goes home by the entry that it was planned from" {
-  first = in_europe("t", "A", "B", 1, 2)
-  second = in_europe("t", "A", "B", 3, 4)
+  first = entry("t", "A", "B", 1, backward_mm: 2)
+  second = entry("t", "A", "B", 3, backward_mm: 4)
   expect shown(retrace(planned_from(first, second, "A", "B"))) == "B -> A by t reversed (2 mm)"
   expect shown(retrace(planned_from(first, second, "B", "A"))) == "A -> B by t (3 mm)"
-  expect retrace(planned_from(with_backward(first, none), second, "A", "B")) fails NoWayHome { .. }
+  expect retrace(planned_from(entry("t", "A", "B", 1), second, "A", "B")) fails NoWayHome { .. }
 }
 
-const p = in_europe("p", "A", "B", 1, 2)
-const q = in_europe("q", "B", "C", 1, 2)
-const r = in_europe("r", "C", "D", 1, 2)
+const p = entry("p", "A", "B", 1, backward_mm: 2)
+const q = entry("q", "B", "C", 1, backward_mm: 2)
+const r = entry("r", "C", "D", 1, backward_mm: 2)
 
-fn by_hand(hops: [Hop]) -> Chain { Chain { hops, accuracy_mm: hops.size } }
+fn by_hand(entries: [Published]) -> Chain {
+  Chain { hops: entries.map(forward), accuracy_mm: entries.size }
+}
 
 test "a chain that has lost its middle hop is refused, whether or not it has a one-way hop" {
-  expect retrace(by_hand([p, each(r, with_backward(r, none))])) fails NoWayHome(problem)
+  expect retrace(by_hand([p, each(r, entry("r", "C", "D", 1))])) fails NoWayHome(problem)
     and problem == NoWayHome { one_way: [], gap: Gap { after_hop: 1, from: "B", to: "C" } }
     and "{problem}" == "the chain can't be retraced; hop 1 ends at B, but hop 2 starts at C"
 }
@@ -164,7 +164,7 @@ test "a chain that's built by hand without a gap is retraced" {
 }
 
 test "nothing else is checked, such as the total, the areas or a system that's visited twice" {
-  elsewhere = with_backward(hop("s", "B", "A", 1), 2)
-  expect shown(retrace(Chain { hops: [p, elsewhere], accuracy_mm: 999 }))
+  elsewhere = entry("s", "B", "A", 1, backward_mm: 2, area: north_of_paris)
+  expect shown(retrace(Chain { hops: [forward(p), forward(elsewhere)], accuracy_mm: 999 }))
     == "A -> B by s reversed (2 mm), B -> A by p reversed (2 mm)"
 }

@@ -1,22 +1,22 @@
 // Writing and reading a caller's records as JSON.
 
-import datum_chain { Area, Chain, Hop, Point, Transformation, retrace }
+import datum_chain { Area, Chain, Hop, Point, Published, Transformation, retrace }
 import json { Json }
-import ./catalogues { in_europe, paris, plan_both_ways }
+import ./catalogues { entry, paris, plan_both_ways }
 
 data Job is Json { name: Text, point: Point, chain: Chain }
 
 const worst_mm = 9_223_372_036_854_775_807
 
-const catalogue: List<Hop> = [
-  in_europe("p", "A", "B", 1, worst_mm),
-  in_europe("q", "B", "C", 1, worst_mm),
-  in_europe("r", "C", "D", 1, worst_mm),
-  in_europe("s", "D", "E", 1, none),
+const catalogue: List<Published> = [
+  entry("p", "A", "B", 1, backward_mm: worst_mm),
+  entry("q", "B", "C", 1, backward_mm: worst_mm),
+  entry("r", "C", "D", 1, backward_mm: worst_mm),
+  entry("s", "D", "E", 1),
 ]
 
 fn job(source: Str, target: Str) -> Job {
-  Job { name: "bridge", point: paris, chain: plan_both_ways(catalogue, source, target, paris) }
+  Job { name: "bridge", point: paris, chain: plan_both_ways(catalogue, source, target) }
 }
 
 test "a saved job reads back equal, and so does its way home" {

@@ -1,53 +1,53 @@
 // A tie on error and hops never costs the way home.
 
-import datum_chain { Hop, NoWayHome, retrace }
-import ./catalogues { codes, in_europe, paris, plan_both_ways, plan_in, shown }
+import datum_chain { NoWayHome, Published, retrace }
+import ./catalogues { codes, entry, plan_both_ways, plan_in, shown }
 
 test "a tie goes to the hop that can be run backward, with one lookup or two" {
-  catalogue = [in_europe("a", "A", "B", 5, none), in_europe("b", "A", "B", 5, 5)]
-  chain = each(plan_in(catalogue, "A", "B", paris), plan_both_ways(catalogue, "A", "B", paris))
+  catalogue = [entry("a", "A", "B", 5), entry("b", "A", "B", 5, backward_mm: 5)]
+  chain = each(plan_in(catalogue, "A", "B"), plan_both_ways(catalogue, "A", "B"))
   expect codes(chain) == "b"
   expect shown(retrace(chain)) == "B -> A by b reversed (5 mm)"
 }
 
 test "the error still comes first, even if the winner has no way home" {
-  catalogue = [in_europe("a", "A", "B", 4, none), in_europe("b", "A", "B", 5, 5)]
-  chain = each(plan_in(catalogue, "A", "B", paris), plan_both_ways(catalogue, "A", "B", paris))
+  catalogue = [entry("a", "A", "B", 4), entry("b", "A", "B", 5, backward_mm: 5)]
+  chain = each(plan_in(catalogue, "A", "B"), plan_both_ways(catalogue, "A", "B"))
   expect codes(chain) == "a"
   expect retrace(chain) fails NoWayHome { .. }
 }
 
 test "one-way hops count before backward ones" {
-  a = in_europe("a", "B", "A", 9, 5)
-  chain = plan_both_ways([in_europe("z", "A", "B", 5, none), a], "A", "B", paris)
+  a = entry("a", "B", "A", 9, backward_mm: 5)
+  chain = plan_both_ways([entry("z", "A", "B", 5), a], "A", "B")
   expect shown(chain) == "A -> B by a reversed (5 mm)"
   expect shown(retrace(chain)) == "B -> A by a (9 mm)"
-  expect codes(plan_both_ways([in_europe("z", "A", "B", 5, 7), a], "A", "B", paris)) == "z"
+  expect codes(plan_both_ways([entry("z", "A", "B", 5, backward_mm: 7), a], "A", "B")) == "z"
 }
 
-const diamond: List<Hop> = [
-  in_europe("p", "A", "C", 2, none),
-  in_europe("q", "C", "B", 3, 3),
-  in_europe("r", "A", "D", 2, 2),
-  in_europe("s", "D", "B", 3, 3),
+const diamond: List<Published> = [
+  entry("p", "A", "C", 2),
+  entry("q", "C", "B", 3, backward_mm: 3),
+  entry("r", "A", "D", 2, backward_mm: 2),
+  entry("s", "D", "B", 3, backward_mm: 3),
 ]
 
 test "a one-way hop counts wherever it is in the chain" {
-  chain = plan_both_ways(diamond, "A", "B", paris)
+  chain = plan_both_ways(diamond, "A", "B")
   expect chain.accuracy_mm == 5 and codes(chain) == "r s"
 }
 
 test "the number of hops still comes first" {
-  catalogue = diamond + [in_europe("t", "A", "B", 5, none)]
-  expect codes(plan_both_ways(catalogue, "A", "B", paris)) == "t"
+  catalogue = diamond + [entry("t", "A", "B", 5)]
+  expect codes(plan_both_ways(catalogue, "A", "B")) == "t"
 }
 
 test "fewer one-way hops win, even if neither chain has a way home" {
   catalogue = [
-    in_europe("p", "A", "B", 1, none),
-    in_europe("a", "B", "C", 1, none),
-    in_europe("b", "B", "C", 1, 1),
+    entry("p", "A", "B", 1),
+    entry("a", "B", "C", 1),
+    entry("b", "B", "C", 1, backward_mm: 1),
   ]
 
-  expect codes(plan_in(catalogue, "A", "C", paris)) == "p b"
+  expect codes(plan_in(catalogue, "A", "C")) == "p b"
 }
