@@ -3,15 +3,13 @@
 import datum_chain {
   Area, Chain, Hop, Millimetres, NoChain, OneWay, Point, Published, Transformation,
 }
-import ./catalogues {
-  arriving, entry, failure_both_ways, forward, leaving, north_of_paris, paris, plan_both_ways,
-  plan_in, shown,
-}
+import ./catalogues { entry, forward, north_of_paris, shown }
+import ./fake_lookups { Lookups, Outage, one_lookup, two_lookups }
 
 const britain = Area { south: 49_000_000, north: 61_000_000, west: -9_000_000, east: 2_000_000 }
 const london = Point { latitude: 51_500_000, longitude: -120_000 }
 
-const datums: List<Published> = [
+const british_datums: List<Published> = [
   entry("ostn15", "OSGB36", "ETRS89", 30, backward_mm: 40, area: britain),
   entry("helmert", "OSGB36", "WGS84", 2000, backward_mm: 2000, area: britain),
   entry("null", "ETRS89", "WGS84", 1000, backward_mm: 1000),
@@ -21,7 +19,7 @@ const datums: List<Published> = [
 const outside_britain = "the point is southeast of its area of use, 49°N to 61°N and 9°W to 2°E"
 
 test "a GPS fix gets to a British map by two backward hops" {
-  chain = plan_both_ways(datums, "WGS84", "OSGB36", london)
+  chain = two_lookups(british_datums).chain("WGS84", "OSGB36", london)
   expect chain.accuracy_mm == 1040
   expect shown(chain)
     == "WGS84 -> ETRS89 by null reversed (1000 mm), ETRS89 -> OSGB36 by ostn15 reversed (40 mm)"
@@ -36,29 +34,29 @@ test "a backward hop has its published code, and its systems and accuracy as tra
     backward_accuracy_mm: 30,
   }
 
-  expect plan_both_ways(datums, "ETRS89", "OSGB36", london).hops
+  expect two_lookups(british_datums).chain("ETRS89", "OSGB36", london).hops
     == [Hop { from: "ETRS89", transformation, is_backward: true }]
 }
 
 test "the published way is still forward" {
-  expect plan_both_ways(datums, "OSGB36", "WGS84", london)
-    == Chain { hops: [forward(datums[0]), forward(datums[2])], accuracy_mm: 1030 }
+  expect two_lookups(british_datums).chain("OSGB36", "WGS84", london)
+    == Chain { hops: [forward(british_datums[0]), forward(british_datums[2])], accuracy_mm: 1030 }
 }
 
 test "without a second lookup, nothing runs backward" {
-  expect plan_in(datums, "WGS84", "OSGB36", london) fails NoChain(problem)
+  expect one_lookup(british_datums).chain("WGS84", "OSGB36", london) fails NoChain(problem)
     and "{problem}" == "no chain from WGS84 to OSGB36: the catalogue doesn't link them"
 }
 
 test "a chain may mix directions" {
-  chain = plan_both_ways(datums, "ED50", "OSGB36", london)
+  chain = two_lookups(british_datums).chain("ED50", "OSGB36", london)
   expect chain.accuracy_mm == 11_040
   expect chain.hops.map(step => (step.transformation.code, step.is_backward))
     == [("mean", false), ("null", true), ("ostn15", true)]
 }
 
 test "a backward hop is rejected for its area, like a forward one" {
-  expect "{failure_both_ways(datums, "ED50", "OSGB36")}"
+  expect "{two_lookups(british_datums).no_chain("ED50", "OSGB36")}"
     == "no chain from ED50 to OSGB36 for this point"
       + "; rejected WGS84 -> OSGB36 by helmert reversed (2000 mm): {outside_britain}"
       + "; rejected ETRS89 -> OSGB36 by ostn15 reversed (40 mm): {outside_britain}"
@@ -67,15 +65,15 @@ test "a backward hop is rejected for its area, like a forward one" {
 const mean_is_one_way = "; rejected WGS84 -> ED50 by mean reversed: it can't be run backward"
 
 test "a one-way transformation is reported, and the point isn't blamed for it" {
-  problem = failure_both_ways(datums, "OSGB36", "ED50", london)
+  problem = two_lookups(british_datums).no_chain("OSGB36", "ED50", london)
   expect "{problem}" == "no chain from OSGB36 to ED50{mean_is_one_way}"
 
-  mean = OneWay { published: datums[3] }
+  mean = OneWay { published: british_datums[3] }
   expect problem == NoChain { source: "OSGB36", target: "ED50", rejected: [], one_way: [mean] }
 }
 
 test "one-way transformations come after the hops that an area rejected" {
-  expect "{failure_both_ways(datums, "WGS84", "ED50")}"
+  expect "{two_lookups(british_datums).no_chain("WGS84", "ED50")}"
     == "no chain from WGS84 to ED50 for this point"
       + "; rejected WGS84 -> OSGB36 by helmert reversed (2000 mm): {outside_britain}"
       + "; rejected ETRS89 -> OSGB36 by ostn15 reversed (40 mm): {outside_britain}"
@@ -92,7 +90,7 @@ test "a one-way transformation is only reported if that alone keeps the point fr
     entry("to-a", "Y", "A", 1),
   ]
 
-  problem = failure_both_ways(catalogue, "A", "Z")
+  problem = two_lookups(catalogue).no_chain("A", "Z")
   expect problem.rejected.is_empty()
   expect problem.one_way.map(one_way => one_way.published.transformation.code) == ["to-a", "to-b"]
 }
@@ -104,9 +102,9 @@ test "both kinds count toward the ten, and the point is blamed even for a hop th
     "; rejected A -> Z by {published.transformation.code} reversed: it can't be run backward"
   })
 
-  expect "{failure_both_ways(one_way + [elsewhere], "A", "Z")}"
+  expect "{two_lookups(one_way + [elsewhere]).no_chain("A", "Z")}"
     == "no chain from A to Z for this point{reasons.join("")}; and 1 more"
-  expect "{failure_both_ways(one_way + [entry("ya", "Y", "A", 1)], "A", "Z")}"
+  expect "{two_lookups(one_way + [entry("ya", "Y", "A", 1)]).no_chain("A", "Z")}"
     == "no chain from A to Z{reasons.join("")}; and 1 more"
 }
 
@@ -117,7 +115,7 @@ test "of more than ten, each group has the hops that an area rejected first" {
     entry("4", "A", "Z", 1, area: north_of_paris),
   ]
 
-  problem = failure_both_ways(catalogue, "A", "Z")
+  problem = two_lookups(catalogue).no_chain("A", "Z")
   expect "{problem}"
     == "no chain from A to Z for this point; rejected {problem.rejected[1]}"
       + "; rejected {problem.one_way[9]}; rejected {problem.rejected[0]}"
@@ -126,42 +124,31 @@ test "of more than ten, each group has the hops that an area rejected first" {
 }
 
 test "a mistyped target isn't blamed on the point, though the failure keeps its rejections" {
-  problem = failure_both_ways(datums, "ED50", "WSG84")
+  problem = two_lookups(british_datums).no_chain("ED50", "WSG84")
   expect problem.is_target_unknown
   expect "{problem}" == "no chain from ED50 to WSG84: the catalogue doesn't know WSG84"
-  expect problem.rejected == failure_both_ways(datums, "ED50", "OSGB36").rejected
-  expect failure_both_ways(datums, "WGS84", "WSG84").one_way.size == 1
+  expect problem.rejected == two_lookups(british_datums).no_chain("ED50", "OSGB36").rejected
+  expect two_lookups(british_datums).no_chain("WGS84", "WSG84").one_way.size == 1
 }
 
 test "a target is known if either lookup lists anything for it" {
   catalogue = [each(entry("yz", "Y", "Z", 1, area: north_of_paris), entry("zy", "Z", "Y", 1))]
-  expect "{failure_both_ways(catalogue, "A", "Z")}"
+  expect "{two_lookups(catalogue).no_chain("A", "Z")}"
     == "no chain from A to Z: the catalogue doesn't link them"
 }
 
 test "a target is known if a reported hop ends there, though neither lookup lists anything" {
   first = [entry("az", "A", "Z", 1, area: north_of_paris)]
-  expect datum_chain.plan_both_ways(
-    "A",
-    "Z",
-    paris,
-    system => leaving(first, system),
-    _ => [],
-  ) fails NoChain { is_target_unknown: false, .. }
+  expect not Lookups { first, second: [] }.no_chain("A", "Z").is_target_unknown
 
   second = [
     each(entry("za", "Z", "A", 1), entry("za", "Z", "A", 1, backward_mm: 1, area: north_of_paris)),
   ]
-  expect datum_chain.plan_both_ways(
-    "A",
-    "Z",
-    paris,
-    _ => [],
-    system => arriving(second, system),
-  ) fails NoChain { is_target_unknown: false, .. }
+
+  expect not Lookups { first: [], second }.no_chain("A", "Z").is_target_unknown
 }
 
-fn a_to_b(catalogue: [Published]) -> Text { shown(plan_both_ways(catalogue, "A", "B")) }
+fn a_to_b(catalogue: [Published]) -> Text { shown(two_lookups(catalogue).chain("A", "B")) }
 
 fn b_to_a(backward_accuracy_mm: Millimetres) -> Published {
   entry("a", "B", "A", 9, backward_mm: backward_accuracy_mm)
@@ -184,7 +171,7 @@ test "of a transformation's entries, the most accurate backward wins, in any ord
   ]
   catalogue.rotate_left(each(0..3))
   if each(false, true) { catalogue.reverse() }
-  expect plan_both_ways(catalogue, "A", "B").hops == [forward(best)]
+  expect two_lookups(catalogue).chain("A", "B").hops == [forward(best)]
 }
 
 fn hub() -> List<Published> {
@@ -195,7 +182,7 @@ fn hub() -> List<Published> {
 }
 
 test "a hub's failure holds every rejection, and shows the one for the target first" {
-  problem = failure_both_ways(hub(), "WGS84", "S700")
+  problem = two_lookups(hub()).no_chain("WGS84", "S700")
   rejections = List.filled_by(1200, i => {
     "WGS84 -> S{i + 1} by t{i + 1} reversed (1000 mm): {outside_britain}"
   })
@@ -208,28 +195,14 @@ test "a hub's failure holds every rejection, and shows the one for the target fi
 }
 
 test "a chain goes into a hub and back out of it" {
-  chain = plan_both_ways(hub(), "S1", "S700", london)
+  chain = two_lookups(hub()).chain("S1", "S700", london)
   expect chain.accuracy_mm == 2000
   expect shown(chain) == "S1 -> WGS84 by t1 (1000 mm), WGS84 -> S700 by t700 reversed (1000 mm)"
 }
 
-data Down { system: Text }
-
-fn plan_with_hub_down(source: Str, target: Str) -> Chain {
-  datum_chain.plan_both_ways(
-    source,
-    target,
-    london,
-    system => leaving(datums, system),
-    system => {
-      if system == "WGS84" { fail Down { system } }
-      arriving(datums, system)
-    },
-  )
-}
-
 test "the second lookup's failure reaches the caller, unless the chain is found first" {
-  expect plan_with_hub_down("ED50", "OSGB36") fails Down { system: "WGS84" }
-  expect plan_with_hub_down("ED50", "WGS84")
-    == Chain { hops: [forward(datums[3])], accuracy_mm: 10_000 }
+  lookups = two_lookups(british_datums).failing(:second, ["WGS84"])
+  expect lookups.chain("ED50", "OSGB36", london) fails Outage { lookup: :second, system: "WGS84" }
+  expect lookups.chain("ED50", "WGS84", london)
+    == Chain { hops: [forward(british_datums[3])], accuracy_mm: 10_000 }
 }

@@ -1,7 +1,7 @@
 // Small catalogues for the tests. Unless a test says otherwise, the point is in Paris and every
 // area is Europe.
 
-import datum_chain { Area, Chain, Hop, Millimetres, NoChain, Point, Published, Transformation }
+import datum_chain { Area, Chain, Hop, Millimetres, Point, Published, Transformation }
 
 pub const paris = Point { latitude: 48_850_000, longitude: 2_350_000 }
 
@@ -38,35 +38,6 @@ pub fn leaving(catalogue: [Published], system: Str) -> List<Transformation> {
 
 pub fn arriving(catalogue: [Published], system: Str) -> List<Published> {
   catalogue.filter(published => published.transformation.to == system)
-}
-
-pub fn plan_in(catalogue: [Published], source: Str, target: Str, point: Point = paris) -> Chain {
-  datum_chain.plan(source, target, point, system => leaving(catalogue, system))
-}
-
-pub fn plan_both_ways(
-  catalogue: [Published],
-  source: Str,
-  target: Str,
-  point: Point = paris,
-) -> Chain {
-  datum_chain.plan_both_ways(
-    source,
-    target,
-    point,
-    system => leaving(catalogue, system),
-    system => arriving(catalogue, system),
-  )
-}
-
-pub fn failure_both_ways(
-  catalogue: [Published],
-  source: Str,
-  target: Str,
-  point: Point = paris,
-) -> NoChain {
-  _ = plan_both_ways(catalogue, source, target, point) catch NoChain(problem) { return problem }
-  panic("a chain was found")
 }
 
 pub fn codes(chain: Chain) -> Text { chain.hops.map(step => step.transformation.code).join(" ") }

@@ -1,16 +1,17 @@
 import datum_chain { Area, Chain, NoChain }
-import ./catalogues { codes, entry, europe, forward, north_of_paris, plan_in }
+import ./catalogues { codes, entry, europe, forward, north_of_paris }
+import ./fake_lookups { one_lookup }
 
 test "two accurate hops beat one rough one" {
   first = entry("ab", "A", "B", 100)
   second = entry("bc", "B", "C", 200)
-  chain = plan_in([entry("ac", "A", "C", 301), second, first], "A", "C")
+  chain = one_lookup([entry("ac", "A", "C", 301), second, first]).chain("A", "C")
   expect chain == Chain { hops: [forward(first), forward(second)], accuracy_mm: 300 }
 }
 
 test "a hop whose area excludes the point isn't used, however accurate it is" {
   catalogue = [entry("local", "A", "B", 1, area: north_of_paris), entry("wide", "A", "B", 5000)]
-  expect codes(plan_in(catalogue, "A", "B")) == "wide"
+  expect codes(one_lookup(catalogue).chain("A", "B")) == "wide"
 }
 
 test "of two chains with the same error, the one with fewer hops wins" {
@@ -23,7 +24,7 @@ test "of two chains with the same error, the one with fewer hops wins" {
     entry("5", "D", "Z", 1),
   ]
 
-  expect codes(plan_in(catalogue, "A", "Z")) == "4 5"
+  expect codes(one_lookup(catalogue).chain("A", "Z")) == "4 5"
 }
 
 test "a full tie goes to the lower code on the last hop, whatever the catalogue's order" {
@@ -34,8 +35,8 @@ test "a full tie goes to the lower code on the last hop, whatever the catalogue'
     entry("3", "C", "Z", 1),
   ]
 
-  expect codes(plan_in(catalogue, "A", "Z")) == "2 3"
-  expect codes(plan_in(catalogue.reversed(), "A", "Z")) == "2 3"
+  expect codes(one_lookup(catalogue).chain("A", "Z")) == "2 3"
+  expect codes(one_lookup(catalogue.reversed()).chain("A", "Z")) == "2 3"
 }
 
 test "if the last hops share a code, the one that leaves the lower system wins" {
@@ -47,8 +48,8 @@ test "if the last hops share a code, the one that leaves the lower system wins" 
     entry("t", "B", "Z", 1),
   ]
 
-  expect codes(plan_in(catalogue, "A", "Z")) == "2 t"
-  expect codes(plan_in(catalogue.reversed(), "A", "Z")) == "2 t"
+  expect codes(one_lookup(catalogue).chain("A", "Z")) == "2 t"
+  expect codes(one_lookup(catalogue.reversed()).chain("A", "Z")) == "2 t"
 }
 
 test "of a transformation's areas, the lower south wins, and then north, west and east" {
@@ -64,27 +65,27 @@ test "of a transformation's areas, the lower south wins, and then north, west an
 
   winner = entry("t", "A", "B", 5, area: lower)
   loser = entry("t", "A", "B", 5)
-  expect plan_in([winner, loser], "A", "B").hops == [forward(winner)]
-  expect plan_in([loser, winner], "A", "B").hops == [forward(winner)]
+  expect one_lookup([winner, loser]).chain("A", "B").hops == [forward(winner)]
+  expect one_lookup([loser, winner]).chain("A", "B").hops == [forward(winner)]
 }
 
 test "of hops that are level on all that, the more accurate in its unused direction wins" {
   winner = entry("t", "A", "B", 5, backward_mm: each(0, 6, Int.max_value() - 1))
   loser = entry("t", "A", "B", 5, backward_mm: each(none, some(Int.max_value())))
-  expect plan_in([winner, loser], "A", "B").hops == [forward(winner)]
-  expect plan_in([loser, winner], "A", "B").hops == [forward(winner)]
+  expect one_lookup([winner, loser]).chain("A", "B").hops == [forward(winner)]
+  expect one_lookup([loser, winner]).chain("A", "B").hops == [forward(winner)]
 }
 
 test "a one-way hop comes after even the roughest that can be run backward" {
   one_way = entry("t", "A", "B", 5)
   roughest = entry("t", "A", "B", 5, backward_mm: Int.max_value())
-  expect plan_in([one_way, roughest], "A", "B").hops == [forward(roughest)]
-  expect plan_in([roughest, one_way], "A", "B").hops == [forward(roughest)]
+  expect one_lookup([one_way, roughest]).chain("A", "B").hops == [forward(roughest)]
+  expect one_lookup([roughest, one_way]).chain("A", "B").hops == [forward(roughest)]
 }
 
 test "the unused direction counts only after the area" {
   winner = entry("t", "A", "B", 5, backward_mm: 7, area: Area { ..europe, east: 9_000_000 })
-  expect plan_in([entry("t", "A", "B", 5, backward_mm: 0), winner], "A", "B").hops
+  expect one_lookup([entry("t", "A", "B", 5, backward_mm: 0), winner]).chain("A", "B").hops
     == [forward(winner)]
 }
 
@@ -97,18 +98,18 @@ test "loops that add no error aren't followed" {
     entry("bc", "B", "C", 7),
   ]
 
-  expect codes(plan_in(catalogue, "A", "C")) == "ab bc"
+  expect codes(one_lookup(catalogue).chain("A", "C")) == "ab bc"
 }
 
 test "a system needs no hops to get to itself" {
   catalogue = [entry("ab", "A", "B", 0), entry("ba", "B", "A", 0)]
   system = each("A", "unlisted")
-  expect plan_in(catalogue, system, system) == Chain { hops: [], accuracy_mm: 0 }
+  expect one_lookup(catalogue).chain(system, system) == Chain { hops: [], accuracy_mm: 0 }
 }
 
 test "a transformation isn't run backward" {
   ab = entry("ab", "A", "B", 1, backward_mm: each(none, some(1)))
-  expect plan_in([ab], "B", "A") fails NoChain { .. }
+  expect one_lookup([ab]).chain("B", "A") fails NoChain { .. }
 }
 
 test "the largest accuracies add up exactly" {
@@ -118,5 +119,5 @@ test "the largest accuracies add up exactly" {
     entry("bc", "B", "C", worst),
     entry("cd", "C", "D", worst),
   ]
-  expect plan_in(catalogue, "A", "D").accuracy_mm == i128(worst) * 3
+  expect one_lookup(catalogue).chain("A", "D").accuracy_mm == i128(worst) * 3
 }

@@ -3,7 +3,8 @@
 import datum_chain { Area, Latitude, Longitude, Millimetres, NoChain }
 import sim
 import tasks
-import ./catalogues { entry, plan_in }
+import ./catalogues { entry }
+import ./fake_lookups { one_lookup }
 
 test "a latitude runs from pole to pole, and no further" {
   sign = each(1, -1)
@@ -33,7 +34,7 @@ test "an area's south can't be above its north" {
 test "systems' codes are compared exactly" {
   catalogue = [entry("1", "A", "EPSG:4326", 1), entry("2", "EPSG:4326", "Z", 1)]
   other = each("epsg:4326", "EPSG:4326 ", "EPSG:432", "")
-  expect plan_in(catalogue, "A", other) fails NoChain { .. }
-  expect plan_in(catalogue, other, "Z") fails NoChain { .. }
-  expect plan_in(catalogue, other, "EPSG:4326") fails NoChain { .. }
+  expect one_lookup(catalogue).chain("A", other) fails NoChain { .. }
+  expect one_lookup(catalogue).chain(other, "Z") fails NoChain { .. }
+  expect one_lookup(catalogue).chain(other, "EPSG:4326") fails NoChain { .. }
 }

@@ -1,9 +1,8 @@
 // How the planner uses the caller's lookups.
 
 import datum_chain { Chain, NoChain, Published, Transformation }
-import ./catalogues {
-  arriving, codes, entry, leaving, north_of_paris, paris, plan_both_ways, plan_in, shown,
-}
+import ./catalogues { codes, entry, leaving, north_of_paris, paris, shown }
+import ./fake_lookups { Outage, one_lookup, two_lookups }
 
 // A catalogue that's kept outside the program.
 port Registry {
@@ -91,17 +90,18 @@ test "with no chain, both are lastly asked about the target, whatever the first 
   expect systems_asked_about() == "C to-C Z to-Z A to-A"
 }
 
-data Forbidden { system: Text }
+fn plan_with_second_out() -> Chain {
+  datum_chain.plan_both_ways("A", "Z", paris, look_up, system => fail Outage {
+    lookup: :second,
+    system,
+  })
+}
 
 test "the two lookups can fail in different ways" {
-  expect datum_chain.plan_both_ways("A", "Z", paris, look_up, system => fail Forbidden {
-    system,
-  }) fails Forbidden { system: "A" }
+  expect plan_with_second_out() fails Outage { system: "A", .. }
 
   Registry.list.answer_next(:down)
-  expect datum_chain.plan_both_ways("A", "Z", paris, look_up, system => fail Forbidden {
-    system,
-  }) fails RegistryDown { system: "A" }
+  expect plan_with_second_out() fails RegistryDown { system: "A" }
 }
 
 // There is a chain from A to Z.
@@ -125,25 +125,12 @@ const shortcut: List<Published> = [
   entry("cb", "C", "B", 1, backward_mm: 1),
 ]
 
-// The second lookup fails for each system whose letter is in `failing`.
-fn plan_shortcut(failing: Str) -> Chain {
-  datum_chain.plan_both_ways(
-    "A",
-    "C",
-    paris,
-    system => leaving(shortcut, system),
-    system => {
-      if failing.contains(system) { fail Forbidden { system } }
-      arriving(shortcut, system)
-    },
-  )
-}
-
 test "a second lookup that fails is never taken for one that was left out" {
-  expect shown(plan_both_ways(shortcut, "A", "C"))
+  expect shown(two_lookups(shortcut).chain("A", "C"))
     == "A -> B by ba reversed (1 mm), B -> C by cb reversed (1 mm)"
-  expect shown(plan_in(shortcut, "A", "C")) == "A -> C by ac (900 mm)"
+  expect shown(one_lookup(shortcut).chain("A", "C")) == "A -> C by ac (900 mm)"
 
-  (failing, first) = each(("B", "B"), ("A", "A"), ("ABC", "A"))
-  expect plan_shortcut(failing) fails Forbidden { system } and system == first
+  (failing, first) = each(("B", "B"), ("A", "A"), ("A B C", "A"))
+  lookups = two_lookups(shortcut).failing(:second, failing.words().list())
+  expect lookups.chain("A", "C") fails Outage { lookup: :second, system } and system == first
 }

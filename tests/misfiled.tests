@@ -2,8 +2,9 @@
 
 import datum_chain { Area, Chain, Misfiled, Published }
 import ./catalogues { arriving, entry, leaving, paris, shown }
+import ./fake_lookups { Lookups, two_lookups }
 
-const datums: List<Published> = [
+const grid_and_rough: List<Published> = [
   entry("ostn15", "OSGB36", "ETRS89", 30, backward_mm: 40),
   entry("rough", "ETRS89", "OSGB36", 5000, backward_mm: 5000),
 ]
@@ -13,8 +14,8 @@ fn plan_ignoring_case(source: Str, target: Str) -> Chain {
     source,
     target,
     paris,
-    system => leaving(datums, system.upper_ascii()),
-    system => arriving(datums, system.upper_ascii()),
+    system => leaving(grid_and_rough, system.upper_ascii()),
+    system => arriving(grid_and_rough, system.upper_ascii()),
   )
 }
 
@@ -35,8 +36,12 @@ test "one system in two cases fails, and isn't a trip out and back or a lack of 
 }
 
 test "one lookup alone can't show a code in the wrong case" {
-  chain =
-    datum_chain.plan("etrs89", "OSGB36", paris, system => leaving(datums, system.upper_ascii()))
+  chain = datum_chain.plan(
+    "etrs89",
+    "OSGB36",
+    paris,
+    system => leaving(grid_and_rough, system.upper_ascii()),
+  )
   expect shown(chain) == "etrs89 -> OSGB36 by rough (5000 mm)"
 }
 
@@ -50,29 +55,24 @@ const strays: List<Published> = [
   entry("y", "C", "D", 1, backward_mm: 1),
 ]
 
-fn plan_with_strays_under_b(target: Str) -> Chain {
-  datum_chain.plan_both_ways(
-    "A",
-    target,
-    paris,
-    system => leaving(line, system),
-    system => arriving(line, system) + if system == "B" { strays } else { [] },
-  )
+const strays_under_b = Lookups {
+  ..two_lookups(line),
+  misfiled: strays.map(published => Misfiled { system: "B", published }),
 }
 
 test "the first misfiled entry is named, even if it's one-way and excludes the point" {
-  expect plan_with_strays_under_b("C") fails Misfiled(problem)
+  expect strays_under_b.chain("A", "C") fails Misfiled(problem)
     and problem == Misfiled { system: "B", published: strays[0] }
     and "{problem}" == "the second lookup lists x under B, but it arrives at D"
 }
 
 test "a misfiled entry does no harm under a system that isn't asked about" {
-  expect shown(plan_with_strays_under_b("B")) == "A -> B by p (1 mm)"
+  expect shown(strays_under_b.chain("A", "B")) == "A -> B by p (1 mm)"
 }
 
 test "a Misfiled from a lookup that plans for itself is passed on, even with one lookup" {
   expect datum_chain.plan("A", "C", paris, system => {
-    _ = plan_with_strays_under_b("C")
+    _ = strays_under_b.chain("A", "C")
     leaving(line, system)
   }) fails Misfiled { system: "B", .. }
 }

@@ -1,12 +1,8 @@
 import datum_chain { Area, NoChain, Published, Rejection }
-import ./catalogues { entry, europe, forward, north_of_paris, plan_in }
+import ./catalogues { entry, europe, forward, north_of_paris, shown }
+import ./fake_lookups { one_lookup }
 
 const west_of_paris = Area { ..europe, west: -2_500_000, east: 4 }
-
-fn failure(catalogue: [Published], source: Str, target: Str) -> NoChain {
-  _ = plan_in(catalogue, source, target) catch e { return e }
-  panic("a chain was found")
-}
 
 test "it reports each rejected hop that the point could get to, and no others" {
   direct = entry("az", "A", "Z", 1, area: north_of_paris)
@@ -21,7 +17,7 @@ test "it reports each rejected hop that the point could get to, and no others" {
     Rejection { hop: forward(back), direction: :south },
   ]
 
-  expect failure(catalogue, "A", "Z") == NoChain { source: "A", target: "Z", rejected }
+  expect one_lookup(catalogue).no_chain("A", "Z") == NoChain { source: "A", target: "Z", rejected }
 }
 
 test "a hop is reported once, however many ways lead to it" {
@@ -30,13 +26,13 @@ test "a hop is reported once, however many ways lead to it" {
     entry("2", "A", "B", 2),
     entry("3", "B", "Z", 1, area: north_of_paris),
   ]
-  expect failure(catalogue, "A", "Z").rejected.size == 1
+  expect one_lookup(catalogue).no_chain("A", "Z").rejected.size == 1
 }
 
 test "a hop that's listed twice is reported twice" {
   twice = entry("1", "A", "Z", 1, area: north_of_paris)
   catalogue = [twice, twice, entry("2", "A", "Z", 1, area: west_of_paris), twice]
-  expect failure(catalogue, "A", "Z").rejected.map(rejection => rejection.hop)
+  expect one_lookup(catalogue).no_chain("A", "Z").rejected.map(rejection => rejection.hop)
     == catalogue.map(forward)
 }
 
@@ -45,7 +41,7 @@ test "the message names each rejected hop and the reason" {
     entry("1", "A", "Z", 20, area: north_of_paris),
     entry("2", "A", "Z", 300, area: west_of_paris),
   ]
-  expect "{failure(catalogue, "A", "Z")}".split_text("; ").list() == [
+  expect "{one_lookup(catalogue).no_chain("A", "Z")}".split_text("; ").list() == [
     "no chain from A to Z for this point",
     "rejected A -> Z by 1 (20 mm): the point is south of its area of use, "
       + "50°N to 72°N and 11°W to 32°E",
@@ -55,7 +51,7 @@ test "the message names each rejected hop and the reason" {
 }
 
 test "systems that aren't linked at all have no rejected hops" {
-  problem = failure([entry("ab", "A", "B", 1)], "A", "Z")
+  problem = one_lookup([entry("ab", "A", "B", 1)]).no_chain("A", "Z")
   expect problem.rejected.is_empty()
   expect "{problem}" == "no chain from A to Z: the catalogue doesn't link them"
 }
@@ -71,14 +67,14 @@ fn parts_for(problem: NoChain, positions: [Int]) -> Text {
 }
 
 test "a message shows up to ten hops in the order that they're reported" {
-  problem = failure(rejected_hops_to("B B B Z B B B B B Z"), "A", "Z")
+  problem = one_lookup(rejected_hops_to("B B B Z B B B B B Z")).no_chain("A", "Z")
   expect "{problem}"
     == "no chain from A to Z for this point" + parts_for(problem, [0, 1, 2, 3, 4, 5, 6, 7, 8, 9])
 }
 
 test "of more than ten, it shows those that end at the target first, and counts the rest" {
   catalogue = rejected_hops_to("B B B Z B B B B B B Z")
-  problem = failure(catalogue, "A", "Z")
+  problem = one_lookup(catalogue).no_chain("A", "Z")
   expect problem.rejected.map(rejection => rejection.hop) == catalogue.map(forward)
 
   shown = parts_for(problem, [3, 10, 0, 1, 2, 4, 5, 6, 7, 8])
@@ -86,7 +82,7 @@ test "of more than ten, it shows those that end at the target first, and counts 
 }
 
 test "it shows only ten, even if more would end at the target" {
-  problem = failure(rejected_hops_to("B Z Z Z Z Z Z Z Z Z Z Z"), "A", "Z")
+  problem = one_lookup(rejected_hops_to("B Z Z Z Z Z Z Z Z Z Z Z")).no_chain("A", "Z")
   shown = parts_for(problem, [1, 2, 3, 4, 5, 6, 7, 8, 9, 10])
   expect "{problem}" == "no chain from A to Z for this point{shown}; and 2 more"
 }

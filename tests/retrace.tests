@@ -1,18 +1,20 @@
 // Retracing a chain for the way home.
 
 import datum_chain { Chain, Gap, Hop, NoWayHome, OneWay, Published, retrace }
-import ./catalogues {
-  arriving, codes, entry, forward, leaving, north_of_paris, paris, plan_both_ways, plan_in, shown,
-}
+import ./catalogues { codes, entry, forward, north_of_paris, shown }
+import ./fake_lookups { Lookups, one_lookup, two_lookups }
 
-const datums: List<Published> = [
+const via_etrs89: List<Published> = [
   entry("ostn15", "OSGB36", "ETRS89", 30, backward_mm: 40),
   entry("null", "ETRS89", "WGS84", 1000, backward_mm: 1000),
   entry("sea", "ED50", "ETRS89", 1000, backward_mm: 1500),
 ]
 
 test "forward hops go home backward, whether they were planned with one lookup or two" {
-  outward = each(plan_both_ways(datums, "OSGB36", "WGS84"), plan_in(datums, "OSGB36", "WGS84"))
+  outward = each(
+    two_lookups(via_etrs89).chain("OSGB36", "WGS84"),
+    one_lookup(via_etrs89).chain("OSGB36", "WGS84"),
+  )
   expect outward.accuracy_mm == 1030
 
   home = retrace(outward)
@@ -22,7 +24,7 @@ test "forward hops go home backward, whether they were planned with one lookup o
 }
 
 test "a backward hop goes home forward, and the way home retraces to the first chain" {
-  outward = plan_both_ways(datums, "ED50", "OSGB36")
+  outward = two_lookups(via_etrs89).chain("ED50", "OSGB36")
   expect outward.accuracy_mm == 1040
   expect shown(outward)
     == "ED50 -> ETRS89 by sea (1000 mm), ETRS89 -> OSGB36 by ostn15 reversed (40 mm)"
@@ -32,14 +34,14 @@ test "a backward hop goes home forward, and the way home retraces to the first c
   expect shown(home)
     == "OSGB36 -> ETRS89 by ostn15 (30 mm), ETRS89 -> ED50 by sea reversed (1500 mm)"
   expect home.hops == [
-    forward(datums[0]),
+    forward(via_etrs89[0]),
     Hop { ..forward(entry("sea", "ETRS89", "ED50", 1500, backward_mm: 1000)), is_backward: true },
   ]
   expect retrace(home) == outward
 }
 
 test "a chain with no hops retraces to itself" {
-  outward = plan_both_ways(datums, "ED50", "ED50")
+  outward = two_lookups(via_etrs89).chain("ED50", "ED50")
   expect outward == Chain { hops: [], accuracy_mm: 0 }
   expect retrace(outward) == outward
 }
@@ -49,10 +51,10 @@ test "the way home keeps its transformation, though planning finds a more accura
     entry("grid", "A", "B", 200, backward_mm: 900),
     entry("shift", "A", "B", 500, backward_mm: 500),
   ]
-  outward = plan_both_ways(catalogue, "A", "B")
+  outward = two_lookups(catalogue).chain("A", "B")
   expect codes(outward) == "grid"
   expect shown(retrace(outward)) == "B -> A by grid reversed (900 mm)"
-  expect shown(plan_both_ways(catalogue, "B", "A")) == "B -> A by shift reversed (500 mm)"
+  expect shown(two_lookups(catalogue).chain("B", "A")) == "B -> A by shift reversed (500 mm)"
 }
 
 test "the way home keeps its transformations, though planning breaks the tie the other way" {
@@ -63,13 +65,13 @@ test "the way home keeps its transformations, though planning breaks the tie the
     entry("b", "D", "B", 5, backward_mm: 5),
   ]
 
-  outward = plan_both_ways(catalogue, "A", "B")
+  outward = two_lookups(catalogue).chain("A", "B")
   expect codes(outward) == "y b"
 
   home = retrace(outward)
   expect home.accuracy_mm == 10
   expect shown(home) == "B -> D by b reversed (5 mm), D -> A by y reversed (5 mm)"
-  expect shown(plan_both_ways(catalogue, "B", "A"))
+  expect shown(two_lookups(catalogue).chain("B", "A"))
     == "B -> C by z reversed (5 mm), C -> A by a reversed (5 mm)"
 }
 
@@ -81,7 +83,7 @@ test "the way home's accuracy is exact, even if it's too large for an Int" {
     entry("r", "C", "D", 1, backward_mm: worst_mm),
   ]
 
-  outward = plan_both_ways(catalogue, "A", "D")
+  outward = two_lookups(catalogue).chain("A", "D")
   expect outward.accuracy_mm == 3
 
   home = retrace(outward)
@@ -92,8 +94,8 @@ test "the way home's accuracy is exact, even if it's too large for an Int" {
 
 test "a one-way transformation is never run backward, nor left for another way home" {
   mean = entry("mean", "ED50", "ETRS89", 900)
-  catalogue = datums + [mean]
-  outward = plan_both_ways(catalogue, "ED50", "OSGB36")
+  catalogue = via_etrs89 + [mean]
+  outward = two_lookups(catalogue).chain("ED50", "OSGB36")
   expect codes(outward) == "mean ostn15"
 
   expect retrace(outward) fails NoWayHome(problem)
@@ -102,7 +104,7 @@ test "a one-way transformation is never run backward, nor left for another way h
       == "the chain can't be retraced"
         + "; rejected ETRS89 -> ED50 by mean reversed: it can't be run backward"
 
-  expect codes(plan_both_ways(catalogue, "OSGB36", "ED50")) == "ostn15 sea"
+  expect codes(two_lookups(catalogue).chain("OSGB36", "ED50")) == "ostn15 sea"
 }
 
 test "the failure holds every one-way transformation, last first, and its message shows ten" {
@@ -114,28 +116,22 @@ test "the failure holds every one-way transformation, last first, and its messag
     })
     .reversed()
 
-  expect retrace(plan_both_ways(catalogue, "0", "{count}")) fails NoWayHome(problem)
+  expect retrace(two_lookups(catalogue).chain("0", "{count}")) fails NoWayHome(problem)
     and problem.one_way.map(one_way => "; rejected {one_way}") == reasons
     and "{problem}" == "the chain can't be retraced{reasons[..10].join("")}{ending}"
 }
 
-// The two lookups each list one version of a transformation.
-fn planned_from(first: Published, second: Published, source: Str, target: Str) -> Chain {
-  datum_chain.plan_both_ways(
-    source,
-    target,
-    paris,
-    system => leaving([first], system),
-    system => arriving([second], system),
-  )
-}
-
 test "if the lookups disagree, a hop goes home by the entry that it was planned from" {
-  first = entry("t", "A", "B", 1, backward_mm: 2)
-  second = entry("t", "A", "B", 3, backward_mm: 4)
-  expect shown(retrace(planned_from(first, second, "A", "B"))) == "B -> A by t reversed (2 mm)"
-  expect shown(retrace(planned_from(first, second, "B", "A"))) == "A -> B by t (3 mm)"
-  expect retrace(planned_from(entry("t", "A", "B", 1), second, "A", "B")) fails NoWayHome { .. }
+  lookups = Lookups {
+    first: [entry("t", "A", "B", 1, backward_mm: 2)],
+    second: [entry("t", "A", "B", 3, backward_mm: 4)],
+  }
+
+  expect shown(retrace(lookups.chain("A", "B"))) == "B -> A by t reversed (2 mm)"
+  expect shown(retrace(lookups.chain("B", "A"))) == "A -> B by t (3 mm)"
+
+  one_way_in_first = Lookups { ..lookups, first: [entry("t", "A", "B", 1)] }
+  expect retrace(one_way_in_first.chain("A", "B")) fails NoWayHome { .. }
 }
 
 const p = entry("p", "A", "B", 1, backward_mm: 2)

@@ -2,7 +2,8 @@
 
 import datum_chain { Area, Chain, Hop, Point, Published, Transformation, retrace }
 import json { Json }
-import ./catalogues { entry, paris, plan_both_ways }
+import ./catalogues { entry, paris }
+import ./fake_lookups { two_lookups }
 
 data Job is Json { name: Text, point: Point, chain: Chain }
 
@@ -16,7 +17,7 @@ const catalogue: List<Published> = [
 ]
 
 fn job(source: Str, target: Str) -> Job {
-  Job { name: "bridge", point: paris, chain: plan_both_ways(catalogue, source, target) }
+  Job { name: "bridge", point: paris, chain: two_lookups(catalogue).chain(source, target) }
 }
 
 test "a saved job reads back equal, and so does its way home" {

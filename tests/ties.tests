@@ -1,28 +1,29 @@
 // A tie on error and hops never costs the way home.
 
 import datum_chain { NoWayHome, Published, retrace }
-import ./catalogues { codes, entry, plan_both_ways, plan_in, shown }
+import ./catalogues { codes, entry, shown }
+import ./fake_lookups { one_lookup, two_lookups }
 
 test "a tie goes to the hop that can be run backward, with one lookup or two" {
   catalogue = [entry("a", "A", "B", 5), entry("b", "A", "B", 5, backward_mm: 5)]
-  chain = each(plan_in(catalogue, "A", "B"), plan_both_ways(catalogue, "A", "B"))
+  chain = each(one_lookup(catalogue).chain("A", "B"), two_lookups(catalogue).chain("A", "B"))
   expect codes(chain) == "b"
   expect shown(retrace(chain)) == "B -> A by b reversed (5 mm)"
 }
 
 test "the error still comes first, even if the winner has no way home" {
   catalogue = [entry("a", "A", "B", 4), entry("b", "A", "B", 5, backward_mm: 5)]
-  chain = each(plan_in(catalogue, "A", "B"), plan_both_ways(catalogue, "A", "B"))
+  chain = each(one_lookup(catalogue).chain("A", "B"), two_lookups(catalogue).chain("A", "B"))
   expect codes(chain) == "a"
   expect retrace(chain) fails NoWayHome { .. }
 }
 
 test "one-way hops count before backward ones" {
   a = entry("a", "B", "A", 9, backward_mm: 5)
-  chain = plan_both_ways([entry("z", "A", "B", 5), a], "A", "B")
+  chain = two_lookups([entry("z", "A", "B", 5), a]).chain("A", "B")
   expect shown(chain) == "A -> B by a reversed (5 mm)"
   expect shown(retrace(chain)) == "B -> A by a (9 mm)"
-  expect codes(plan_both_ways([entry("z", "A", "B", 5, backward_mm: 7), a], "A", "B")) == "z"
+  expect codes(two_lookups([entry("z", "A", "B", 5, backward_mm: 7), a]).chain("A", "B")) == "z"
 }
 
 const diamond: List<Published> = [
@@ -33,13 +34,13 @@ const diamond: List<Published> = [
 ]
 
 test "a one-way hop counts wherever it is in the chain" {
-  chain = plan_both_ways(diamond, "A", "B")
+  chain = two_lookups(diamond).chain("A", "B")
   expect chain.accuracy_mm == 5 and codes(chain) == "r s"
 }
 
 test "the number of hops still comes first" {
   catalogue = diamond + [entry("t", "A", "B", 5)]
-  expect codes(plan_both_ways(catalogue, "A", "B")) == "t"
+  expect codes(two_lookups(catalogue).chain("A", "B")) == "t"
 }
 
 test "fewer one-way hops win, even if neither chain has a way home" {
@@ -49,5 +50,5 @@ test "fewer one-way hops win, even if neither chain has a way home" {
     entry("b", "B", "C", 1, backward_mm: 1),
   ]
 
-  expect codes(plan_in(catalogue, "A", "C")) == "p b"
+  expect codes(one_lookup(catalogue).chain("A", "C")) == "p b"
 }
