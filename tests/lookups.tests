@@ -1,7 +1,9 @@
 // How the planner uses the caller's lookups.
 
 import datum_chain { Chain, NoChain, Published, Transformation }
-import ./catalogues { codes, entry, leaving, north_of_paris, paris, shown }
+import ./catalogues {
+  british_datums, codes, entry, forward, leaving, london, north_of_paris, paris, shown,
+}
 import ./fake_lookups { Outage, one_lookup, two_lookups }
 
 // A catalogue that's kept outside the program.
@@ -104,6 +106,13 @@ test "the two lookups can fail in different ways" {
   expect plan_with_second_out() fails RegistryDown { system: "A" }
 }
 
+test "the second lookup's failure reaches the caller, unless the chain is found first" {
+  lookups = two_lookups(british_datums).failing(:second, ["WGS84"])
+  expect lookups.chain("ED50", "OSGB36", london) fails Outage { lookup: :second, system: "WGS84" }
+  expect lookups.chain("ED50", "WGS84", london)
+    == Chain { hops: [forward(british_datums[3])], accuracy_mm: 10_000 }
+}
+
 // There is a chain from A to Z.
 test "a NoChain from a lookup that plans for itself is passed on, like any other failure" {
   expect datum_chain.plan("A", "Z", paris, system => {
@@ -112,7 +121,7 @@ test "a NoChain from a lookup that plans for itself is passed on, like any other
   }) fails NoChain { source: "A", target: "E", .. }
 }
 
-test "so is a second lookup's, and nothing more is asked" {
+test "a NoChain from the second lookup is passed on, and nothing more is asked" {
   problem = NoChain { source: "X", target: "Y", rejected: [] }
   expect datum_chain.plan_both_ways("A", "Z", paris, look_up, _ => fail problem) fails NoChain(got)
     and got == problem

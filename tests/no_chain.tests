@@ -1,6 +1,10 @@
-import datum_chain { Area, NoChain, Published, Rejection }
-import ./catalogues { entry, europe, forward, north_of_paris, shown }
-import ./fake_lookups { one_lookup }
+// What a NoChain reports, and its message. long_messages.tests has those with many reports.
+
+import datum_chain { Area, NoChain, OneWay, Rejection }
+import ./catalogues {
+  british_datums, entry, europe, forward, london, north_of_paris, outside_britain,
+}
+import ./fake_lookups { Lookups, one_lookup, two_lookups }
 
 const west_of_paris = Area { ..europe, west: -2_500_000, east: 4 }
 
@@ -56,33 +60,67 @@ test "systems that aren't linked at all have no rejected hops" {
   expect "{problem}" == "no chain from A to Z: the catalogue doesn't link them"
 }
 
-// One rejected hop from A to each of these systems, with its position as its code.
-fn rejected_hops_to(ends: Str) -> List<Published> {
-  systems = ends.words().list()
-  List.filled_by(systems.size, at => entry("{at}", "A", systems[at], 1, area: north_of_paris))
+test "a backward hop is rejected for its area, like a forward one" {
+  expect "{two_lookups(british_datums).no_chain("ED50", "OSGB36")}"
+    == "no chain from ED50 to OSGB36 for this point"
+      + "; rejected WGS84 -> OSGB36 by helmert reversed (2000 mm): {outside_britain}"
+      + "; rejected ETRS89 -> OSGB36 by ostn15 reversed (40 mm): {outside_britain}"
 }
 
-fn parts_for(problem: NoChain, positions: [Int]) -> Text {
-  positions.map(at => "; rejected {problem.rejected[at]}").join("")
+const mean_is_one_way = "; rejected WGS84 -> ED50 by mean reversed: it can't be run backward"
+
+test "a one-way transformation is reported, and the point isn't blamed for it" {
+  problem = two_lookups(british_datums).no_chain("OSGB36", "ED50", london)
+  expect "{problem}" == "no chain from OSGB36 to ED50{mean_is_one_way}"
+
+  mean = OneWay { published: british_datums[3] }
+  expect problem == NoChain { source: "OSGB36", target: "ED50", rejected: [], one_way: [mean] }
 }
 
-test "a message shows up to ten hops in the order that they're reported" {
-  problem = one_lookup(rejected_hops_to("B B B Z B B B B B Z")).no_chain("A", "Z")
-  expect "{problem}"
-    == "no chain from A to Z for this point" + parts_for(problem, [0, 1, 2, 3, 4, 5, 6, 7, 8, 9])
+test "one-way transformations come after the hops that an area rejected" {
+  expect "{two_lookups(british_datums).no_chain("WGS84", "ED50")}"
+    == "no chain from WGS84 to ED50 for this point"
+      + "; rejected WGS84 -> OSGB36 by helmert reversed (2000 mm): {outside_britain}"
+      + "; rejected ETRS89 -> OSGB36 by ostn15 reversed (40 mm): {outside_britain}"
+      + mean_is_one_way
 }
 
-test "of more than ten, it shows those that end at the target first, and counts the rest" {
-  catalogue = rejected_hops_to("B B B Z B B B B B B Z")
-  problem = one_lookup(catalogue).no_chain("A", "Z")
-  expect problem.rejected.map(rejection => rejection.hop) == catalogue.map(forward)
+test "a one-way transformation is only reported if that alone keeps the point from a system" {
+  catalogue = [
+    entry("ab", "A", "B", 1),
+    entry("to-b", "Z", "B", 1),
+    entry("from-a-system-that's-reached-later", "B", "A", 1),
+    entry("for-elsewhere", "Z", "A", 1, area: north_of_paris),
+    entry("out-of-reach", "Z", "Y", 1),
+    entry("to-a", "Y", "A", 1),
+  ]
 
-  shown = parts_for(problem, [3, 10, 0, 1, 2, 4, 5, 6, 7, 8])
-  expect "{problem}" == "no chain from A to Z for this point{shown}; and 1 more"
+  problem = two_lookups(catalogue).no_chain("A", "Z")
+  expect problem.rejected.is_empty()
+  expect problem.one_way.map(one_way => one_way.published.transformation.code) == ["to-a", "to-b"]
 }
 
-test "it shows only ten, even if more would end at the target" {
-  problem = one_lookup(rejected_hops_to("B Z Z Z Z Z Z Z Z Z Z Z")).no_chain("A", "Z")
-  shown = parts_for(problem, [1, 2, 3, 4, 5, 6, 7, 8, 9, 10])
-  expect "{problem}" == "no chain from A to Z for this point{shown}; and 2 more"
+test "a mistyped target isn't blamed on the point, though the failure keeps its rejections" {
+  problem = two_lookups(british_datums).no_chain("ED50", "WSG84")
+  expect problem.is_target_unknown
+  expect "{problem}" == "no chain from ED50 to WSG84: the catalogue doesn't know WSG84"
+  expect problem.rejected == two_lookups(british_datums).no_chain("ED50", "OSGB36").rejected
+  expect two_lookups(british_datums).no_chain("WGS84", "WSG84").one_way.size == 1
+}
+
+test "a target is known if either lookup lists anything for it" {
+  catalogue = [each(entry("yz", "Y", "Z", 1, area: north_of_paris), entry("zy", "Z", "Y", 1))]
+  expect "{two_lookups(catalogue).no_chain("A", "Z")}"
+    == "no chain from A to Z: the catalogue doesn't link them"
+}
+
+test "a target is known if a reported hop ends there, though neither lookup lists anything" {
+  first = [entry("az", "A", "Z", 1, area: north_of_paris)]
+  expect not Lookups { first, second: [] }.no_chain("A", "Z").is_target_unknown
+
+  second = [
+    each(entry("za", "Z", "A", 1), entry("za", "Z", "A", 1, backward_mm: 1, area: north_of_paris)),
+  ]
+
+  expect not Lookups { first: [], second }.no_chain("A", "Z").is_target_unknown
 }

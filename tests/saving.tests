@@ -30,7 +30,7 @@ test "a saved job reads back equal, and so does its way home" {
   expect json.decode<Job>(json.encode(home)) == home
 }
 
-test "so does a chain with a one-way hop, or with no hops" {
+test "a chain with a one-way hop, or with no hops, reads back equal" {
   saved = job("A", each("E", "A"))
   expect json.decode<Job>(json.encode(saved)) == saved
 }
