@@ -1,19 +1,178 @@
-// Compares the planner with a search of every chain, and retracing with a look through the
-// catalogue. Neither uses any of the package's code.
+// A slow model of the planner, written from SPEC.md and NOTES.md. It plans by listing every chain,
+// and retraces by looking through the catalogue.
+//
+// It has to stay independent, so it imports only types, and calls none of their methods.
 
 import datum_chain {
-  Area, Chain, Hop, Millimetres, Misfiled, NoChain, NoWayHome, OneWay, Point, Published,
-  Transformation,
+  Area, Chain, Hop, Misfiled, NoWayHome, OneWay, Point, Published, Transformation,
 }
-import random
-import ./catalogues { arriving, entry, forward, leaving }
+import ./fake_lookups { Lookups, Outage }
 
-// The world is a coarse grid, so that points often fall on edges, poles and the antimeridian.
-const grid = 45_000_000
-const systems: List<Text> = ["A", "B", "C", "D", "E", "F"]
+// The model's world is a coarse grid, on which every point and every edge of an area has to lie.
+pub const grid = 45_000_000
 
-// There are few, so that hops often share one. As text, "10" is below "9".
-const codes: List<Text> = ["9", "10", "t"]
+pub data Request { lookups: Lookups, source: Text, target: Text, point: Point }
+
+pub type Outcome =
+  | found(Chain)
+  | no_chain(rejected: List<Hop>, one_way: List<Published>, is_target_unknown: Bool)
+  | outage(Outage)
+  | misfiled(Misfiled)
+
+pub fn outcome(request: Request) -> Outcome {
+  Request { lookups, source, target, point } = request
+  second = lookups.second else []
+  all_hops = lookups.first.map(as_published) + second.filter_map(run_backward)
+  chains = best_chains(all_hops, source, point)
+  reached = chains.map(hops => end_of(source, hops))
+
+  var rejected = List<Hop>(), one_way = List<Published>()
+  for at, system in reached {
+    if system == target { return :found(chain_of(chains[at])) }
+    if fault_at(lookups, system) is some(fault) { return fault }
+
+    rejected += all_hops.filter(hop => {
+      hop.from == system and not covers(hop.transformation.area, point)
+    })
+
+    one_way += second.filter(entry => {
+      entry.transformation.to == system
+        and entry.transformation.backward_accuracy_mm is none
+        and covers(entry.transformation.area, point)
+        and not reached.has(entry.from)
+    })
+  }
+
+  if lookups.second is none { return :no_chain(rejected, one_way, false) }
+  if fault_at(lookups, target) is some(fault) { return fault }
+
+  is_known = (lookups.first + one_way).any(entry => entry.from == target)
+    or second.any(entry => entry.transformation.to == target)
+    or rejected.any(hop => hop.transformation.to == target)
+
+  :no_chain(rejected, one_way, not is_known)
+}
+
+// What goes wrong first, if anything, when the lookups are asked about a system.
+fn fault_at(lookups: Lookups, system: Str) -> Outcome? {
+  first = Outage { lookup: :first, system }
+  if lookups.outages.has(first) { return :outage(first) }
+  if lookups.second is none { return none }
+
+  second = Outage { lookup: :second, system }
+  if lookups.outages.has(second) { return :outage(second) }
+  :misfiled(try lookups.misfiled.first_where(stray => stray.system == system))
+}
+
+// The best chain to each system that the point can get to, best first.
+fn best_chains(all_hops: [Hop], source: Str, point: Point) -> List<List<Hop>> {
+  var best = List<List<Hop>>()
+  for hops in valid_chains(all_hops, source, point).sorted_by(rank) {
+    if best.all(better => end_of(source, better) != end_of(source, hops)) { best.push(hops) }
+  }
+
+  best
+}
+
+// Every chain from the source that suits the point and visits no system twice, wherever it ends.
+fn valid_chains(all_hops: [Hop], source: Str, point: Point) -> List<List<Hop>> {
+  var chains: List<List<Hop>> = [[]], done = 0
+  while done < chains.size {
+    hops = chains[done]
+    for next in all_hops {
+      to = next.transformation.to
+      is_new = to != source and hops.all(earlier => earlier.transformation.to != to)
+      if next.from == end_of(source, hops) and is_new and covers(next.transformation.area, point) {
+        chains.push(hops + [next])
+      }
+    }
+
+    done += 1
+  }
+
+  chains
+}
+
+// What chains are ranked by. The first field that differs decides, and the lower one wins.
+data Rank {
+  error_mm: Int,
+  hops: Int,
+  one_way_hops: Int,
+  backward_hops: Int,
+  last_hop_first: List<HopRank>,
+}
+
+// `to` only differs between chains to different systems, and so decides the order of asking.
+data HopRank {
+  code: Text,
+  from: Text,
+  to: Text,
+  south: Int,
+  north: Int,
+  west: Int,
+  east: Int,
+  // This is empty for a one-way hop, since optionals have no order.
+  unused_direction_mm: List<Int>,
+}
+
+Rank is Ordered
+HopRank is Ordered
+
+fn rank(hops: [Hop]) -> Rank {
+  Rank {
+    error_mm: error_of(hops),
+    hops: hops.size,
+    one_way_hops: hops.count(hop => hop.transformation.backward_accuracy_mm is none),
+    backward_hops: hops.count(hop => hop.is_backward),
+    last_hop_first: hops.reversed().map(hop_rank),
+  }
+}
+
+fn hop_rank(hop: Hop) -> HopRank {
+  Transformation { code, to, area, backward_accuracy_mm, .. } = hop.transformation
+  Area { south, north, west, east } = area
+  unused_direction_mm: List<Int> = if backward_accuracy_mm is some(mm) { [mm] } else { [] }
+  HopRank { code, from: hop.from, to, south, north, west, east, unused_direction_mm }
+}
+
+// The way home for a chain that was planned with these lookups.
+pub fn way_home(outward: Chain, lookups: Lookups) -> Chain fails NoWayHome {
+  hops = outward.hops.reversed()
+  one_way = hops
+    .filter(hop => hop_home(hop, lookups) is none)
+    .map(hop => { OneWay { published: entry_of(hop) } })
+
+  if not one_way.is_empty() { fail NoWayHome { one_way } }
+  chain_of(hops.filter_map(hop => hop_home(hop, lookups)))
+}
+
+// A hop goes home as the entry that it undid, or else by undoing its own entry.
+fn hop_home(hop: Hop, lookups: Lookups) -> Hop? {
+  if not hop.is_backward { return run_backward(entry_of(hop)) }
+  second = try lookups.second
+  as_published(try second.first_where(entry => run_backward(entry) == hop))
+}
+
+fn as_published(entry: Published) -> Hop {
+  Hop { from: entry.from, transformation: entry.transformation }
+}
+
+fn entry_of(hop: Hop) -> Published {
+  Published { from: hop.from, transformation: hop.transformation }
+}
+
+// The hop that undoes an entry, or none if that gives no backward accuracy.
+fn run_backward(entry: Published) -> Hop? {
+  published = entry.transformation
+  transformation = Transformation {
+    ..published,
+    to: entry.from,
+    accuracy_mm: try published.backward_accuracy_mm,
+    backward_accuracy_mm: published.accuracy_mm,
+  }
+
+  Hop { from: published.to, transformation, is_backward: true }
+}
 
 // Walks east from the area's west edge to its east edge, looking for the point's meridian.
 fn covers(area: Area, point: Point) -> Bool {
@@ -28,356 +187,8 @@ fn covers(area: Area, point: Point) -> Bool {
   }
 }
 
-// The hops that undo those entries that give a backward accuracy.
-fn backward_hops(entries: [Published]) -> List<Hop> {
-  entries.filter_map(Published { from, transformation } => {
-    Transformation { code, to, accuracy_mm, area, backward_accuracy_mm } = transformation
-    back = entry(code, to, from, try backward_accuracy_mm, backward_mm: accuracy_mm, area: area)
-    Hop { ..forward(back), is_backward: true }
-  })
-}
-
 fn end_of(source: Str, hops: [Hop]) -> Text { hops.last()?.transformation.to else source }
 
-// Every chain from the source that suits the point and visits no system twice, wherever it ends.
-fn valid_chains(catalogue: [Hop], source: Str, point: Point) -> List<List<Hop>> {
-  var chains: List<List<Hop>> = [[]], done = 0
-  while done < chains.size {
-    hops = chains[done]
-    for next in catalogue {
-      to = next.transformation.to
-      is_new = to != source and hops.all(earlier => earlier.transformation.to != to)
-      if next.from == end_of(source, hops) and is_new and covers(next.transformation.area, point) {
-        chains.push(hops + [next])
-      }
-    }
+fn error_of(hops: [Hop]) -> Int { hops.sum(hop => Int(hop.transformation.accuracy_mm)) }
 
-    done += 1
-  }
-
-  chains
-}
-
-fn error_of(hops: [Hop]) -> Int { hops.sum(step => Int(step.transformation.accuracy_mm)) }
-
-// What NOTES.md ranks chains by.
-fn rank(hops: [Hop]) -> (Int, Int, Int, Int, List<(List<Text>, List<Int>)>, List<(Bool, Int)>) {
-  ties = hops.reversed().map(step => {
-    area = step.transformation.area
-    names: List<Text> = [step.transformation.code, step.from, step.transformation.to]
-    edges: List<Int> = [area.south, area.north, area.west, area.east]
-    (names, edges)
-  })
-
-  unused = hops.reversed().map(step => {
-    if step.transformation.backward_accuracy_mm is some(mm) { (false, Int(mm)) } else { (true, 0) }
-  })
-
-  one_way = hops.count(step => step.transformation.backward_accuracy_mm is none)
-  (error_of(hops), hops.size, one_way, hops.count(step => step.is_backward), ties, unused)
-}
-
-// The best chain to each system that the point can get to, best first.
-fn best_chains(catalogue: [Hop], source: Str, point: Point) -> List<List<Hop>> {
-  var best = List<List<Hop>>()
-  for hops in valid_chains(catalogue, source, point).sorted_by(rank) {
-    if best.all(better => end_of(source, better) != end_of(source, hops)) { best.push(hops) }
-  }
-
-  best
-}
-
-type Lookup = first | second
-
-data Unreadable { lookup: Lookup, system: Text }
-
-// The first lookup reads `catalogue`, and any second one reads `second_catalogue`. They fail as
-// `unreadable` says, which shows what's asked first. The second also lists the `misfiled` entries.
-data Request {
-  catalogue: List<Published>,
-  second_catalogue: List<Published>?,
-  source: Text,
-  target: Text,
-  point: Point,
-  unreadable: List<Unreadable>,
-  misfiled: List<Misfiled> = [],
-}
-
-fn Request.fail_if_unreadable(self, lookup: Lookup, system: Str) {
-  problem = Unreadable { lookup, system }
-  if @unreadable.has(problem) { fail problem }
-}
-
-fn Request.fail_if_second_is_faulty(self, system: Str) {
-  @fail_if_unreadable(:second, system)
-  if @misfiled.first_where(problem => problem.system == system) is some(problem) { fail problem }
-}
-
-type Outcome =
-  | found(Chain)
-  | no_chain(rejected: List<Hop>, one_way: List<Published>, is_target_unknown: Bool)
-  | unreadable(Unreadable)
-  | misfiled(Misfiled)
-
-fn expected_outcome(request: Request) -> Outcome {
-  Request { catalogue, second_catalogue, source, target, point, .. } = request
-  all_hops = catalogue.map(forward) + backward_hops(second_catalogue else [])
-  chains = best_chains(all_hops, source, point)
-  var rejected = List<Hop>(), one_way = List<Published>()
-  for hops in chains {
-    system = end_of(source, hops)
-    if system == target { return :found(Chain { hops, accuracy_mm: error_of(hops) }) }
-    request.fail_if_unreadable(:first, system)
-    if second_catalogue is not none { request.fail_if_second_is_faulty(system) }
-    rejected += all_hops.filter(entry => {
-      entry.from == system and not covers(entry.transformation.area, point)
-    })
-
-    one_way += (second_catalogue else []).filter(entry => {
-      entry.transformation.to == system
-        and entry.transformation.backward_accuracy_mm is none
-        and covers(entry.transformation.area, point)
-        and chains.all(other => end_of(source, other) != entry.from)
-    })
-  }
-
-  published = second_catalogue else return :no_chain(rejected, one_way, false)
-  request.fail_if_unreadable(:first, target)
-  request.fail_if_second_is_faulty(target)
-  is_known = (catalogue + one_way).any(entry => entry.from == target)
-    or (published.map(forward) + rejected).any(entry => entry.transformation.to == target)
-
-  :no_chain(rejected, one_way, not is_known)
-}
-
-fn Request.leaving(self, system: Str) -> List<Transformation> {
-  @fail_if_unreadable(:first, system)
-  leaving(@catalogue, system)
-}
-
-fn Request.plan(self) -> Chain {
-  second_catalogue = @second_catalogue
-    else return datum_chain.plan(@source, @target, @point, system => @leaving(system))
-
-  datum_chain.plan_both_ways(
-    @source,
-    @target,
-    @point,
-    system => @leaving(system),
-    system => {
-      @fail_if_unreadable(:second, system)
-      strays = @misfiled.filter(stray => stray.system == system).map(stray => stray.published)
-      arriving(second_catalogue, system) + strays
-    },
-  )
-}
-
-fn actual_outcome(request: Request) -> Outcome {
-  chain = request.plan() catch NoChain(problem) {
-    expect problem.source == request.source and problem.target == request.target
-    one_way = problem.one_way.map(OneWay { published } => published)
-    rejected = problem.rejected.map(rejection => rejection.hop)
-    return :no_chain(rejected, one_way, problem.is_target_unknown)
-  }
-
-  :found(chain)
-}
-
-fn outcome_of(run: fn() -> Outcome fails Unreadable | Misfiled) -> Outcome {
-  run() catch failure {
-    match failure {
-      Unreadable(problem) => Outcome.unreadable(problem)
-      Misfiled(problem) => Outcome.misfiled(problem)
-    }
-  }
-}
-
-fn agreed_outcome(request: Request) -> Outcome {
-  outcome = outcome_of(() => actual_outcome(request))
-  expect outcome == outcome_of(() => expected_outcome(request))
-  outcome
-}
-
-fn random_point(edit rng: random.Rng) -> Point {
-  Point { latitude: (rng.below(5) - 2) * grid, longitude: (rng.below(9) - 4) * grid }
-}
-
-// Half of the areas are the whole world, or long chains would be rare.
-fn random_area(edit rng: random.Rng) -> Area {
-  if rng.below(2) == 0 {
-    return Area { south: -2 * grid, north: 2 * grid, west: -4 * grid, east: 4 * grid }
-  }
-
-  a = random_point(edit rng)
-  b = random_point(edit rng)
-  Area {
-    south: min(a.latitude, b.latitude),
-    north: max(a.latitude, b.latitude),
-    west: a.longitude,
-    east: b.longitude,
-  }
-}
-
-fn random_system(edit rng: random.Rng) -> Text { systems[rng.below(systems.size)] }
-
-fn random_backward_accuracy(edit rng: random.Rng) -> Millimetres? {
-  if rng.below(2) == 0 { none } else { rng.below(4) }
-}
-
-// Accuracies are small, so that ties are common. Some transformations have a second area of use or
-// backward accuracy, and some entries are listed twice.
-fn random_catalogue(edit rng: random.Rng, size_limit: Int) -> List<Published> {
-  var catalogue = List<Published>()
-  for _ in 0..rng.below(size_limit) {
-    code = codes[rng.below(codes.size)]
-    from = random_system(edit rng)
-    to = random_system(edit rng)
-    accuracy_mm = rng.below(4)
-    for _ in 0..if rng.below(4) == 0 { 2 } else { 1 } {
-      area = random_area(edit rng)
-      catalogue.push(entry(code, from, to, accuracy_mm, random_backward_accuracy(edit rng), area))
-    }
-
-    if rng.below(8) == 0 { catalogue.push(catalogue[rng.below(catalogue.size)]) }
-  }
-
-  rng.shuffle(edit catalogue)
-  catalogue
-}
-
-test "it agrees with a search of every chain, on 2,000 catalogues" {
-  var rng = random.new(1), without_chain = 0, with_long_chain = 0, with_failure = 0
-  for _ in 0..2_000 {
-    catalogue = random_catalogue(edit rng, 24)
-    point = random_point(edit rng)
-    source = random_system(edit rng)
-    unreadable =
-      List.filled_by(2, _ => Unreadable { lookup: :first, system: random_system(edit rng) })
-    for target in systems {
-      request = Request { catalogue, second_catalogue: none, source, target, point, unreadable: [] }
-      match agreed_outcome(request) {
-        :found(chain) => if chain.hops.size >= 3 { with_long_chain += 1 }
-        else => without_chain += 1
-      }
-
-      if agreed_outcome(Request { ..request, unreadable }) is :unreadable(_) { with_failure += 1 }
-    }
-  }
-
-  // Agreement would show little if the catalogues were all of one kind.
-  expect without_chain > 1_000 and with_long_chain > 200 and with_failure > 1_000
-}
-
-test "it agrees on 2,000 more with a second lookup, which sometimes reads another catalogue" {
-  var rng = random.new(2)
-  var without_chain = 0
-  var with_one_way = 0
-  var with_unknown_target = 0
-  var with_mixed_chain = 0
-  var with_failure = 0
-  for _ in 0..2_000 {
-    catalogue = random_catalogue(edit rng, 16)
-    second_catalogue = if rng.below(4) == 0 { random_catalogue(edit rng, 16) } else { catalogue }
-    point = random_point(edit rng)
-    source = random_system(edit rng)
-    unreadable = Lookup.all.map(lookup => Unreadable { lookup, system: random_system(edit rng) })
-    for target in systems {
-      request = Request { catalogue, second_catalogue, source, target, point, unreadable: [] }
-      match agreed_outcome(request) {
-        :found(chain) => if 0 < chain.hops.count(step => step.is_backward) < chain.hops.size {
-          with_mixed_chain += 1
-        }
-        :no_chain(_, _, true) => with_unknown_target += 1
-        :no_chain(_, [_, ..], _) => with_one_way += 1
-        else => without_chain += 1
-      }
-
-      if agreed_outcome(Request { ..request, unreadable }) is :unreadable(_) { with_failure += 1 }
-    }
-  }
-
-  expect with_one_way > 1_000 and with_unknown_target > 200
-  expect without_chain > 1_000 and with_mixed_chain > 200 and with_failure > 1_000
-}
-
-// Entries of any kind, each under some system other than the one where it arrives.
-fn random_misfiled(edit rng: random.Rng) -> List<Misfiled> {
-  random_catalogue(edit rng, 6).filter_map(published => {
-    system = random_system(edit rng)
-    if system == published.transformation.to { return none }
-    Misfiled { system, published }
-  })
-}
-
-test "it agrees on which misfiled entry or failure is met first, on 2,000 more" {
-  var rng = random.new(4), with_chain = 0, on_the_way = 0, at_target = 0, with_failure = 0
-  for _ in 0..2_000 {
-    catalogue = random_catalogue(edit rng, 16)
-    point = random_point(edit rng)
-    source = random_system(edit rng)
-    unreadable = Lookup.all.map(lookup => Unreadable { lookup, system: random_system(edit rng) })
-    misfiled = random_misfiled(edit rng)
-    for target in systems {
-      second_catalogue = catalogue
-      request = Request { catalogue, second_catalogue, source, target, point, unreadable, misfiled }
-      match agreed_outcome(request) {
-        :found(chain) => if not chain.hops.is_empty() { with_chain += 1 }
-        :misfiled(problem) => if problem.system == target {
-          at_target += 1
-        } else {
-          on_the_way += 1
-        }
-        :unreadable(_) => with_failure += 1
-        :no_chain(..) => {}
-      }
-    }
-  }
-
-  expect with_chain > 200 and on_the_way > 1_000 and at_target > 200 and with_failure > 1_000
-}
-
-// A hop goes home as the entry that it undid, or else by undoing its own entry.
-fn expected_hop_home(step: Hop, published: [Published]) -> Hop? {
-  if not step.is_backward {
-    return backward_hops([Published { from: step.from, transformation: step.transformation }])
-      .first()
-  }
-
-  published.first_where(entry => backward_hops([entry]) == [step]).map(forward)
-}
-
-test "the way home agrees with the catalogue, and retraces to the first chain, on 2,000 more" {
-  var rng = random.new(3), with_mixed_chain = 0, with_one_way = 0, with_other_plan = 0
-  for _ in 0..2_000 {
-    catalogue = random_catalogue(edit rng, 24)
-    published = if rng.below(4) == 0 { random_catalogue(edit rng, 24) } else { catalogue }
-    second_catalogue: List<Published>? = if rng.below(4) == 0 { none } else { published }
-    point = random_point(edit rng)
-    source = random_system(edit rng)
-    for target in systems {
-      request = Request { catalogue, second_catalogue, source, target, point, unreadable: [] }
-      :found(outward) = agreed_outcome(request) else continue
-      steps = outward.hops.reversed()
-      one_way = steps.filter(step => expected_hop_home(step, published) is none).map(step => {
-        OneWay { published: Published { from: step.from, transformation: step.transformation } }
-      })
-
-      if not one_way.is_empty() {
-        expect datum_chain.retrace(outward) fails NoWayHome(problem) and problem.one_way == one_way
-        with_one_way += 1
-        continue
-      }
-
-      hops = steps.filter_map(step => expected_hop_home(step, published))
-      home = datum_chain.retrace(outward)
-      expect home == Chain { hops, accuracy_mm: error_of(hops) }
-      expect datum_chain.retrace(home) == outward
-
-      if 0 < hops.count(step => step.is_backward) < hops.size { with_mixed_chain += 1 }
-      planned_home = agreed_outcome(Request { ..request, source: target, target: source })
-      if planned_home is :found(other) and other != home { with_other_plan += 1 }
-    }
-  }
-
-  expect with_mixed_chain > 200 and with_one_way > 1_000 and with_other_plan > 200
-}
+fn chain_of(hops: [Hop]) -> Chain { Chain { hops, accuracy_mm: error_of(hops) } }
