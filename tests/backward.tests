@@ -1,6 +1,6 @@
 // Planning with a second lookup, so that hops may run backward.
 
-import datum_chain { Chain, Hop, NoChain, Transformation }
+import datum_chain { Area, Chain, Hop, NoChain, Point, Transformation }
 import ./catalogues { britain, british_datums, entry, forward, hub, london, shown }
 import ./fake_lookups { one_lookup, two_lookups }
 
@@ -50,4 +50,17 @@ test "a chain goes into a hub and back out of it" {
   chain = two_lookups(hub()).chain("S1", "S700", london)
   expect chain.accuracy_mm == 2000
   expect shown(chain) == "S1 -> WGS84 by t1 (1000 mm), WGS84 -> S700 by t700 reversed (1000 mm)"
+}
+
+test "an area that crosses the antimeridian is the same for a backward hop" {
+  fiji = Area { south: -21_000_000, north: -12_000_000, west: 176_000_000, east: -178_000_000 }
+  lookups = two_lookups([entry("f", "A", "B", 500, backward_mm: 700, area: fiji)])
+
+  inside = Point { latitude: -17_000_000, longitude: each(180_000_000, -180_000_000) }
+  expect shown(lookups.chain("B", "A", inside)) == "B -> A by f reversed (700 mm)"
+
+  outside = Point { latitude: -17_000_000, longitude: 175_000_000 }
+  expect "{lookups.no_chain("B", "A", outside)}"
+    == "no chain from B to A for this point; rejected B -> A by f reversed (700 mm): "
+      + "the point is west of its area of use, 21°S to 12°S and 176°E to 178°W"
 }

@@ -1,8 +1,8 @@
 // Which chain is the most accurate. ties.tests has those that are as accurate as another.
 
-import datum_chain { Chain }
-import ./catalogues { codes, entry, forward, north_of_paris }
-import ./fake_lookups { one_lookup }
+import datum_chain { Chain, NoWayHome, retrace }
+import ./catalogues { codes, entry, forward, north_of_paris, shown }
+import ./fake_lookups { one_lookup, two_lookups }
 
 test "two accurate hops beat one rough one" {
   first = entry("ab", "A", "B", 100)
@@ -42,4 +42,12 @@ test "the largest accuracies add up exactly" {
     entry("cd", "C", "D", worst),
   ]
   expect one_lookup(catalogue).chain("A", "D").accuracy_mm == i128(worst) * 3
+}
+
+test "an accuracy of 0 counts as exact, and beats a real one even at the cost of the way home" {
+  catalogue = [entry("ballpark", "A", "B", 0), entry("grid", "A", "B", 30, backward_mm: 40)]
+  outward = two_lookups(catalogue).chain("A", "B")
+  expect outward == Chain { hops: [forward(catalogue[0])], accuracy_mm: 0 }
+  expect retrace(outward) fails NoWayHome { .. }
+  expect shown(two_lookups(catalogue).chain("B", "A")) == "B -> A by grid reversed (40 mm)"
 }

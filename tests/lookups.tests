@@ -4,7 +4,7 @@ import datum_chain { Chain, NoChain, Published, Transformation }
 import ./catalogues {
   british_datums, codes, entry, forward, leaving, london, north_of_paris, paris, shown,
 }
-import ./fake_lookups { Outage, one_lookup, two_lookups }
+import ./fake_lookups { Lookups, Outage, one_lookup, two_lookups }
 
 // A catalogue that's kept outside the program.
 port Registry {
@@ -142,4 +142,11 @@ test "a second lookup that fails is never taken for one that was left out" {
   (failing, first) = each(("B", "B"), ("A", "A"), ("A B C", "A"))
   lookups = two_lookups(shortcut).failing(:second, failing.words().list())
   expect lookups.chain("A", "C") fails Outage { lookup: :second, system } and system == first
+}
+
+test "a first lookup that fails for an unreachable target is only asked if there's a second" {
+  lookups = two_lookups([entry("p", "A", "B", 1, backward_mm: 2)]).failing(:first, ["Z"])
+  expect lookups.chain("A", "Z") fails Outage { lookup: :first, system: "Z" }
+  expect "{Lookups { ..lookups, second: none }.no_chain("A", "Z")}"
+    == "no chain from A to Z: the catalogue doesn't link them"
 }

@@ -1,8 +1,8 @@
 // What a NoChain reports, and its message. long_messages.tests has those with many reports.
 
-import datum_chain { Area, NoChain, OneWay, Rejection }
+import datum_chain { Area, Chain, NoChain, OneWay, Rejection }
 import ./catalogues {
-  british_datums, entry, europe, forward, london, north_of_paris, outside_britain,
+  british_datums, entry, europe, forward, london, north_of_paris, outside_britain, shown,
 }
 import ./fake_lookups { Lookups, one_lookup, two_lookups }
 
@@ -123,4 +123,32 @@ test "a target is known if a reported hop ends there, though neither lookup list
   ]
 
   expect not Lookups { first: [], second }.no_chain("A", "Z").is_target_unknown
+}
+
+test "a target is called unknown if the second lookup leaves out the one-way hop to it" {
+  lookups = two_lookups([entry("bz", "B", "Z", 5)])
+  expect "{lookups.no_chain("A", "Z")}" == "no chain from A to Z: the catalogue doesn't link them"
+
+  without_bz = Lookups { ..lookups, second: [] }
+  expect "{without_bz.no_chain("A", "Z")}" == "no chain from A to Z: the catalogue doesn't know Z"
+  expect shown(without_bz.chain("B", "Z")) == "B -> Z by bz (5 mm)"
+}
+
+test "an unlisted source is never called unknown, and needs no hops to get to itself" {
+  lookups = two_lookups([entry("p", "A", "B", 1, backward_mm: 2)])
+  expect "{lookups.no_chain("Q", "B")}" == "no chain from Q to B: the catalogue doesn't link them"
+  expect "{lookups.no_chain("Q", "Z")}" == "no chain from Q to Z: the catalogue doesn't know Z"
+  expect lookups.chain("Q", "Q") == Chain { hops: [], accuracy_mm: 0 }
+}
+
+test "a transformation from a system to itself is rejected forward and then backward" {
+  area = Area { south: 0, north: 1_000_000, west: 0, east: 1_000_000 }
+  catalogue = [
+    entry("epoch", "A", "A", 3, backward_mm: 4, area: area),
+    entry("yz", "Y", "Z", 1, backward_mm: 1),
+  ]
+
+  problem = two_lookups(catalogue).no_chain("A", "Z")
+  expect problem.rejected.map(rejection => ("{rejection.hop}", rejection.direction))
+    == [("A -> A by epoch (3 mm)", :northeast), ("A -> A by epoch reversed (4 mm)", :northeast)]
 }

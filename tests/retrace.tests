@@ -164,3 +164,11 @@ test "nothing else is checked, such as the total, the areas or a system that's v
   expect shown(retrace(Chain { hops: [forward(p), forward(elsewhere)], accuracy_mm: 999 }))
     == "A -> B by s reversed (2 mm), B -> A by p reversed (2 mm)"
 }
+
+test "a gap before the last hop is named, and so is one that's only a code's case" {
+  expect retrace(by_hand([p, q, r, p])) fails NoWayHome(problem)
+    and "{problem}" == "the chain can't be retraced; hop 3 ends at D, but hop 4 starts at A"
+
+  expect retrace(by_hand([p, Published { ..q, from: "b" }])) fails NoWayHome(problem)
+    and "{problem}" == "the chain can't be retraced; hop 1 ends at B, but hop 2 starts at b"
+}

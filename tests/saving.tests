@@ -1,8 +1,8 @@
 // Writing and reading a caller's records as JSON.
 
-import datum_chain { Area, Chain, Hop, Point, Published, Transformation, retrace }
+import datum_chain { Area, Chain, Hop, NoWayHome, Point, Published, Transformation, retrace }
 import json { Json }
-import ./catalogues { entry, paris }
+import ./catalogues { entry, forward, paris }
 import ./fake_lookups { two_lookups }
 
 data Job is Json { name: Text, point: Point, chain: Chain }
@@ -63,4 +63,37 @@ test "reading refuses a number that's out of range, or a south above the north" 
 
   damaged = json.encode(job("A", "D")).replace("\"{field}\":{good}", "\"{field}\":{bad}")
   expect json.decode<Job>(damaged) fails problem and problem.path == path
+}
+
+test "a one-way hop is written with no backward accuracy" {
+  entries = [entry("ballpark", "A", "B", 0), entry("grid", "A", "B", 30, backward_mm: 40)]
+  expect json.encode(two_lookups(entries).chain("A", "B"))
+    == `{"hops":[{"from":"A","transformation":{"code":"ballpark","to":"B","accuracy_mm":0,`
+      + `"area":{"south":34000000,"north":72000000,"west":-11000000,"east":32000000}},`
+      + `"is_backward":false}],"accuracy_mm":"0"}`
+}
+
+const line: List<Published> = [
+  entry("p", "A", "B", 1, backward_mm: 2),
+  entry("q", "B", "C", 1, backward_mm: 2),
+  entry("r", "C", "D", 1, backward_mm: 2),
+]
+
+fn saved_line() -> Text { json.encode(two_lookups(line).chain("A", "D")) }
+
+test "a total that was changed is read as it is, and retracing ignores it" {
+  chain = json.decode<Chain>(saved_line().replace(`"accuracy_mm":"3"`, `"accuracy_mm":"999"`))
+  expect chain.accuracy_mm == 999
+  expect retrace(chain).accuracy_mm == 6
+}
+
+test "a chain that has lost its middle hop still reads, but isn't retraced" {
+  chain = json.decode<Chain>(saved_line().replace("{json.encode(forward(line[1]))},", ""))
+  expect retrace(chain) fails NoWayHome(problem)
+    and "{problem}" == "the chain can't be retraced; hop 1 ends at B, but hop 2 starts at C"
+}
+
+test "reading refuses a text that has lost its last character" {
+  saved = saved_line()
+  expect json.decode<Chain>(saved.first_bytes(saved.size - 1)) fails json.Error { .. }
 }
