@@ -6,9 +6,9 @@ pub module
 import ./area
 import ./chain
 import ./rules {
-  all_arrive_at, connects, has_no_gap, is_first_gap, is_first_misfiled, is_listed,
-  is_listed_arriving, is_one_way, is_one_way_for, is_no_worse, is_route, is_tie, never_revisits,
-  retraces, suits, summed_error, wins_tie,
+  all_arrive_at, connects, cost_of, has_no_gap, is_first_gap, is_first_misfiled, is_listed,
+  is_listed_arriving, is_one_way, is_one_way_for, is_route, never_revisits, retraces, suits,
+  summed_error, wins_hop_by_hop,
 }
 import ./search { Search }
 
@@ -94,15 +94,16 @@ fn best_chain<E>(
   claim if succeeds {
     every other: List<Hop> {
       if is_route(other, source, target, point, leaving, arriving) {
-        is_no_worse(result.hops, other)
+        cost_of(result.hops).is_at_most(cost_of(other))
       }
     }
   }
 
   claim if succeeds {
     every other: List<Hop> {
-      if is_route(other, source, target, point, leaving, arriving) and is_tie(result.hops, other) {
-        wins_tie(result.hops, other)
+      if is_route(other, source, target, point, leaving, arriving)
+          and cost_of(result.hops) == cost_of(other) {
+        wins_hop_by_hop(result.hops, other)
       }
     }
   }

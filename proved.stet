@@ -6,8 +6,8 @@ import ./datum_chain {
   Area, Chain, Hop, Misfiled, NoChain, Point, Published, Transformation, retrace,
 }
 import ./rules {
-  connects, has_no_gap, is_no_worse, is_one_way, is_route, is_tie, never_revisits, one_way_count,
-  suits, summed_error, undoes_one_of, wins_tie,
+  connects, cost_of, has_no_gap, is_one_way, is_route, never_revisits, one_way_count, suits,
+  summed_error, undoes_one_of, wins_hop_by_hop,
 }
 
 // `arriving` is none if there's no second lookup.
@@ -100,8 +100,8 @@ pub fn plan_in(catalogue: Catalogue, source: Str, target: Str, point: Point) -> 
     if catalogue.has_route(other, source, target, point) {
       not (fails NoChain(_))
         and if succeeds {
-          is_no_worse(result.hops, other)
-            and if is_tie(result.hops, other) { wins_tie(result.hops, other) }
+          cost_of(result.hops).is_at_most(cost_of(other))
+            and if cost_of(result.hops) == cost_of(other) { wins_hop_by_hop(result.hops, other) }
         }
     }
   } by {
@@ -163,7 +163,7 @@ pub proof fn order_has_no_say(a: Catalogue, b: Catalogue, source: Str, target: S
 }
 
 proof fn only_one_wins(a: [Hop], b: [Hop]) {
-  require a.size == b.size, wins_tie(a, b), wins_tie(b, a)
+  require a.size == b.size, wins_hop_by_hop(a, b), wins_hop_by_hop(b, a)
   claim a == b
 
   if a.size > 0 { only_one_wins(a[..a.size - 1], b[..b.size - 1]) }

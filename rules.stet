@@ -89,8 +89,6 @@ pub spec fn summed_error(hops: [Hop]) -> Int { hops.sum(hop => hop.transformatio
 
 pub spec fn one_way_count(hops: [Hop]) -> Int { hops.count(hop => is_one_way(hop)) }
 
-pub spec fn backward_count(hops: [Hop]) -> Int { hops.count(hop => hop.is_backward) }
-
 // The hops could take the point from the source to the target. Such a route may revisit a system,
 // so what's claimed of all routes is true of all valid chains.
 pub spec fn is_route<E>(
@@ -105,29 +103,32 @@ pub spec fn is_route<E>(
     and every hop in hops { suits(hop, point) and is_listed(hop, leaving, arriving) }
 }
 
-pub spec fn is_no_worse(hops: [Hop], other: [Hop]) -> Bool {
-  if summed_error(hops) != summed_error(other) { return summed_error(hops) < summed_error(other) }
-  if hops.size != other.size { return hops.size < other.size }
-  if one_way_count(hops) != one_way_count(other) {
-    return one_way_count(hops) < one_way_count(other)
+// What chains are ranked by first. It has no limits, so any list of hops has one.
+pub spec data ExactCost { error_mm: Int, hops: Int, one_way_hops: Int, backward_hops: Int }
+
+pub spec fn cost_of(hops: [Hop]) -> ExactCost {
+  ExactCost {
+    error_mm: summed_error(hops),
+    hops: hops.size,
+    one_way_hops: one_way_count(hops),
+    backward_hops: hops.count(hop => hop.is_backward),
   }
-
-  backward_count(hops) <= backward_count(other)
 }
 
-pub spec fn is_tie(hops: [Hop], other: [Hop]) -> Bool {
-  summed_error(hops) == summed_error(other)
-    and hops.size == other.size
-    and one_way_count(hops) == one_way_count(other)
-    and backward_count(hops) == backward_count(other)
+pub spec fn ExactCost.is_at_most(self, other: ExactCost) -> Bool {
+  if @error_mm != other.error_mm { return @error_mm < other.error_mm }
+  if @hops != other.hops { return @hops < other.hops }
+  if @one_way_hops != other.one_way_hops { return @one_way_hops < other.one_way_hops }
+  @backward_hops <= other.backward_hops
 }
 
-// The last place where the two differ decides. Hops that are the same throughout count as a win.
-pub spec fn wins_tie(hops: [Hop], other: [Hop]) -> Bool {
+// How chains of the same cost are ranked: the last place where they differ decides. Hops that are
+// the same throughout count as a win.
+pub spec fn wins_hop_by_hop(hops: [Hop], other: [Hop]) -> Bool {
   last = hops.last() else return true
   other_last = other.last() else return true
   if last != other_last { return ranks_before(last, other_last) }
-  wins_tie(hops[..hops.size - 1], other[..other.size - 1])
+  wins_hop_by_hop(hops[..hops.size - 1], other[..other.size - 1])
 }
 
 // The order that NOTES.md gives for two hops into the same system.
@@ -140,9 +141,9 @@ pub spec fn ranks_before(a: Hop, b: Hop) -> Bool {
   if x.area.north != y.area.north { return x.area.north < y.area.north }
   if x.area.west != y.area.west { return x.area.west < y.area.west }
   if x.area.east != y.area.east { return x.area.east < y.area.east }
-  unused_mm = x.backward_accuracy_mm else return false
-  other_unused_mm = y.backward_accuracy_mm else return true
-  unused_mm < other_unused_mm
+  x.backward_accuracy_mm is some(unused_mm)
+    and y.backward_accuracy_mm is some(other_unused_mm)
+    and unused_mm < other_unused_mm
 }
 
 // One hop is the other's transformation, run the other way.

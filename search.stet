@@ -4,8 +4,8 @@
 import ./area { Point }
 import ./chain { Chain, Hop, OneWay, Published, Rejection, Transformation }
 import ./rules {
-  all_arrive_at, backward_count, connects, is_no_worse, is_one_way, is_one_way_for, is_tie,
-  never_revisits, one_way_count, ranks_before, suits, summed_error, undoes_one_of, wins_tie,
+  ExactCost, all_arrive_at, connects, cost_of, is_one_way_for, never_revisits, ranks_before, suits,
+  summed_error, undoes_one_of, wins_hop_by_hop,
 }
 
 part proofs/search
@@ -147,7 +147,7 @@ pub fn Search.chain(self) -> Chain {
   claim result.accuracy_mm == summed_error(result.hops)
   claim every other: List<Hop> {
     if connects(other, @source, @current) and @has_considered(other) {
-      is_no_worse(result.hops, other)
+      cost_of(result.hops).is_at_most(cost_of(other))
     }
   } by {
     @no_route_is_cheaper(other, @current)
@@ -156,8 +156,8 @@ pub fn Search.chain(self) -> Chain {
   claim every other: List<Hop> {
     if connects(other, @source, @current)
         and @has_considered(other)
-        and is_tie(result.hops, other) {
-      wins_tie(result.hops, other)
+        and cost_of(result.hops) == cost_of(other) {
+      wins_hop_by_hop(result.hops, other)
     }
   } by {
     @chosen_hops_win(result.hops, other, @current)
@@ -165,19 +165,16 @@ pub fn Search.chain(self) -> Chain {
 
   var hops = List<Hop>(), system = @current[..]
   while @settled.get(system) is some(arrival) {
-    decreases @cost_of(system).hops
+    decreases @cost_to(system).hops
     invariant @is_settled(system)
     invariant every hop in hops { @seen.has(hop) and suits(hop, @point) and @has_chosen(hop) }
     invariant system == if hops.size == 0 { @current } else { hops[hops.size - 1].from }
     invariant hops.size == 0 or hops[0].transformation.to == @current
     invariant every i in 1..hops.size { hops[i].transformation.to == hops[i - 1].from }
-    invariant @cost_of(system).hops + hops.size == @current_cost.hops
-    invariant @cost_of(system).error_mm + summed_error(hops) == @current_cost.error_mm
-    invariant @cost_of(system).one_way_hops + one_way_count(hops) == @current_cost.one_way_hops
-    invariant @cost_of(system).backward_hops + backward_count(hops) == @current_cost.backward_hops
+    invariant combined(@cost_to(system), cost_of(hops)) == @current_cost.exact()
     invariant every i in 0..hops.size {
       hops[i].transformation.to != @source
-        and @cost_of(hops[i].transformation.to).hops == @current_cost.hops - i
+        and @cost_to(hops[i].transformation.to).hops == @current_cost.hops - i
     }
 
     hops.push(arrival.hop)

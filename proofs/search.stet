@@ -2,27 +2,48 @@
 
 part of search
 
+spec fn Cost.exact(self) -> ExactCost {
+  ExactCost {
+    error_mm: @error_mm,
+    hops: @hops,
+    one_way_hops: @one_way_hops,
+    backward_hops: @backward_hops,
+  }
+}
+
+spec fn combined(a: ExactCost, b: ExactCost) -> ExactCost {
+  ExactCost {
+    error_mm: a.error_mm + b.error_mm,
+    hops: a.hops + b.hops,
+    one_way_hops: a.one_way_hops + b.one_way_hops,
+    backward_hops: a.backward_hops + b.backward_hops,
+  }
+}
+
 // The cost of a settled system's chain. For any other system it's the current cost, which none of
 // that system's chains can be below.
-spec fn Search.cost_of(self, system: Str) -> Cost {
-  if system == @source {
-    return Cost { error_mm: 0, hops: 0, one_way_hops: 0, backward_hops: 0 }
-  }
-
-  if @settled.get(system) is some(arrival) { arrival.cost } else { @current_cost }
+spec fn Search.cost_to(self, system: Str) -> ExactCost {
+  if system == @source { return cost_of([]) }
+  if @settled.get(system) is some(arrival) { arrival.cost.exact() } else { @current_cost.exact() }
 }
+
+// The cost of the best chain that ends with this hop.
+spec fn Search.cost_by(self, hop: Hop) -> ExactCost { combined(@cost_to(hop.from), cost_of([hop])) }
 
 // The arrival is a usable hop from a settled system, and its cost is right.
 spec fn Search.is_real(self, arrival: Arrival) -> Bool {
   hop = arrival.hop
-  @seen.has(hop) and suits(hop, @point) and @is_settled(hop.from) and @has_cost(hop, arrival.cost)
+  @seen.has(hop)
+    and suits(hop, @point)
+    and @is_settled(hop.from)
+    and arrival.cost.exact() == @cost_by(hop)
 }
 
 // All that the search holds comes from real chains.
 pub spec fn Search.is_sound(self) -> Bool {
   opaque
   @is_settled(@current)
-    and @cost_of(@current) == @current_cost
+    and @cost_to(@current) == @current_cost.exact()
     and @current_cost.hops <= @settled.size
     and not @settled.has(@source)
     and (every system, arrival in @settled {
@@ -39,37 +60,10 @@ pub spec fn Search.has_settled(self, system: Str) -> Bool {
 
 pub spec fn Search.is_exhausted(self) -> Bool { @frontier.items().size == 0 }
 
-spec fn Cost.is_at_most(
-  self,
-  error_mm: Int,
-  hops: Int,
-  one_way_hops: Int,
-  backward_hops: Int,
-) -> Bool {
-  if @error_mm != error_mm { return @error_mm < error_mm }
-  if @hops != hops { return @hops < hops }
-  if @one_way_hops != one_way_hops { return @one_way_hops < one_way_hops }
-  @backward_hops <= backward_hops
-}
-
-spec fn one_way_step(hop: Hop) -> Int {
-  if is_one_way(hop) { 1 } else { 0 }
-}
-
-spec fn backward_step(hop: Hop) -> Int {
-  if hop.is_backward { 1 } else { 0 }
-}
-
 // The hop is waiting in the frontier, or is no shortcut to a settled system.
 spec fn Search.accounts_for(self, hop: Hop) -> Bool {
-  start = @cost_of(hop.from)
   if @has_settled(hop.transformation.to) {
-    @cost_of(hop.transformation.to).is_at_most(
-      start.error_mm + hop.transformation.accuracy_mm,
-      start.hops + 1,
-      start.one_way_hops + one_way_step(hop),
-      start.backward_hops + backward_step(hop),
-    )
+    @cost_to(hop.transformation.to).is_at_most(@cost_by(hop))
   } else {
     any arrival in @frontier.items() { arrival.hop == hop }
   }
@@ -79,8 +73,10 @@ spec fn Search.accounts_for(self, hop: Hop) -> Bool {
 pub spec fn Search.is_in_order(self) -> Bool {
   opaque
   is_heap(@frontier.items(), comes_before)
-    and (every _, arrival in @settled { not @current_cost.is_less(arrival.cost) })
-    and (every arrival in @frontier.items() { not arrival.cost.is_less(@current_cost) })
+    and (every _, arrival in @settled { arrival.cost.exact().is_at_most(@current_cost.exact()) })
+    and (every arrival in @frontier.items() {
+      @current_cost.exact().is_at_most(arrival.cost.exact())
+    })
     and every hop in @seen {
       @has_settled(hop.from) and (not suits(hop, @point) or @accounts_for(hop))
     }
@@ -91,17 +87,9 @@ pub spec fn Search.has_broken_ties(self) -> Bool {
   opaque
   every hop in @seen {
     if suits(hop, @point) and @settled.get(hop.transformation.to) is some(chosen) {
-      if @has_cost(hop, chosen.cost) { chosen.hop == hop or ranks_before(chosen.hop, hop) }
+      if @cost_by(hop) == chosen.cost.exact() { chosen.hop == hop or ranks_before(chosen.hop, hop) }
     }
   }
-}
-
-// The best chain that ends with this hop has this cost.
-spec fn Search.has_cost(self, hop: Hop, cost: Cost) -> Bool {
-  cost.error_mm == @cost_of(hop.from).error_mm + hop.transformation.accuracy_mm
-    and cost.hops == @cost_of(hop.from).hops + 1
-    and cost.one_way_hops == @cost_of(hop.from).one_way_hops + one_way_step(hop)
-    and cost.backward_hops == @cost_of(hop.from).backward_hops + backward_step(hop)
 }
 
 spec fn Search.has_chosen(self, hop: Hop) -> Bool {
@@ -129,8 +117,7 @@ pub spec fn Search.has_considered(self, hops: [Hop]) -> Bool {
 
 proof fn Search.no_route_is_cheaper(self, hops: [Hop], end: Str) {
   require @is_sound(), @is_in_order(), connects(hops, @source, end), @has_considered(hops)
-  claim @cost_of(end)
-    .is_at_most(summed_error(hops), hops.size, one_way_count(hops), backward_count(hops))
+  claim @cost_to(end).is_at_most(cost_of(hops))
 
   if hops.last() is some(last) { @no_route_is_cheaper(hops[..hops.size - 1], last.from) }
 }
@@ -139,16 +126,14 @@ proof fn Search.chosen_hops_win(self, hops: [Hop], other: [Hop], end: Str) {
   require @is_sound(), @is_in_order(), @has_broken_ties()
   require connects(hops, @source, end), every hop in hops { @has_chosen(hop) }
   require connects(other, @source, end), @has_considered(other)
-  require summed_error(other) == @cost_of(end).error_mm, other.size == @cost_of(end).hops
-  require one_way_count(other) == @cost_of(end).one_way_hops
-  require backward_count(other) == @cost_of(end).backward_hops
-  claim wins_tie(hops, other)
+  require cost_of(other) == @cost_to(end)
+  claim wins_hop_by_hop(hops, other)
 
   if hops.last() is some(last) and other.last() is some(rival) {
     @no_route_is_cheaper(other[..other.size - 1], rival.from)
     prove @has_chosen(last)
     prove @seen.has(rival)
-    prove @has_cost(rival, @cost_of(end))
+    prove @cost_by(rival) == @cost_to(end)
     if last == rival {
       @chosen_hops_win(hops[..hops.size - 1], other[..other.size - 1], last.from)
     }
@@ -175,14 +160,14 @@ spec fn Search.hops_to(self, system: Str, count: Int) -> [Hop] {
   @hops_to(arrival.hop.from, count - 1) + [arrival.hop]
 }
 
-pub spec fn Search.route_to(self, system: Str) -> [Hop] { @hops_to(system, @cost_of(system).hops) }
+pub spec fn Search.route_to(self, system: Str) -> [Hop] { @hops_to(system, @cost_to(system).hops) }
 
 pub proof fn Search.settled_is_reached(self, system: Str) {
   require @is_sound(), @has_settled(system)
   claim connects(@route_to(system), @source, system)
   claim every hop in @route_to(system) { @seen.has(hop) and suits(hop, @point) }
-  claim @route_to(system).size == @cost_of(system).hops
-  decreases @cost_of(system).hops
+  claim @route_to(system).size == @cost_to(system).hops
+  decreases @cost_to(system).hops
 
   if @settled.get(system) is some(arrival) { @settled_is_reached(arrival.hop.from) }
 }
