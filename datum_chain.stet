@@ -202,9 +202,8 @@ fn best_chain<E>(
 
   var search = Search.new(source, point)
   while search.current != target {
-    invariant search.is_sound() and search.source == source and search.point == point
+    invariant search.is_valid() and search.source == source and search.point == point
     invariant every hop in search.seen { is_listed(hop, leaving, arriving) }
-    invariant search.is_in_order() and search.has_noted_rejections() and search.has_broken_ties()
     invariant ask never failed and ask_second never failed
     invariant every ask(system, _) returned _ {
       search.has_settled(system) and system != search.current

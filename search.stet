@@ -37,16 +37,15 @@ pub type Search {
 }
 
 pub fn Search.new(source: Str, point: Point) -> Search {
-  claim result.is_sound() and result.is_in_order() and result.has_noted_rejections()
-  claim result.has_broken_ties()
+  claim result.is_valid()
 
   Search { source, point, current: source }
 }
 
 // Takes in the transformations that leave the current system.
 pub fn Search.expand(edit self, take transformations: List<Transformation>) {
-  proved require @is_sound() and @is_in_order() and @has_noted_rejections() and @has_broken_ties()
-  claim @is_sound() and @is_in_order() and @has_noted_rejections() and @has_broken_ties()
+  proved require @is_valid()
+  claim @is_valid()
   claim never panics
   claim terminates
   claim every hop in old @seen { @seen.has(hop) }
@@ -66,9 +65,8 @@ pub fn Search.expand(edit self, take transformations: List<Transformation>) {
 
 // Takes in the transformations that arrive at the current system, to run them backward.
 pub fn Search.expand_backward(edit self, listed: [Published]) {
-  proved require @is_sound() and @is_in_order() and @has_noted_rejections() and @has_broken_ties()
-  proved require all_arrive_at(listed, @current)
-  claim @is_sound() and @is_in_order() and @has_noted_rejections() and @has_broken_ties()
+  proved require @is_valid() and all_arrive_at(listed, @current)
+  claim @is_valid()
   claim never panics
   claim terminates
   claim every hop: Hop {
@@ -84,7 +82,7 @@ pub fn Search.expand_backward(edit self, listed: [Published]) {
   }
 
   for published in listed {
-    invariant @is_sound() and @is_in_order() and @has_noted_rejections() and @has_broken_ties()
+    invariant @is_valid()
 
     if published.reversed() is some(hop) {
       @consider(hop)
@@ -96,9 +94,8 @@ pub fn Search.expand_backward(edit self, listed: [Published]) {
 
 // Rejects a hop from the current system, or adds it to the frontier.
 fn Search.consider(edit self, take hop: Hop) {
-  proved require @is_sound() and @is_in_order() and @has_noted_rejections() and @has_broken_ties()
-  proved require hop.from == @current
-  claim @is_sound() and @is_in_order() and @has_noted_rejections() and @has_broken_ties()
+  proved require @is_valid() and hop.from == @current
+  claim @is_valid()
   claim @seen == old @seen + [old hop]
 
   @seen = proof_only(@seen + [hop])
@@ -113,8 +110,8 @@ fn Search.consider(edit self, take hop: Hop) {
 // Settles the unsettled system with the best chain, and makes it the current one. Returns false if
 // no other system can be reached.
 pub fn Search.advance(edit self) -> Bool {
-  proved require @is_sound() and @is_in_order() and @has_broken_ties()
-  claim @is_sound() and @is_in_order() and @has_broken_ties()
+  proved require @is_valid()
+  claim @is_valid()
   claim terminates
   claim result or @is_exhausted()
   claim every system: Text {
@@ -124,7 +121,7 @@ pub fn Search.advance(edit self) -> Bool {
   claim if result { not (old self).has_settled(@current) } else { @current == old @current }
 
   while @frontier.pop(comes_before) is some(arrival) {
-    invariant @is_sound() and @is_in_order() and @has_broken_ties()
+    invariant @is_valid()
     invariant identical(@settled, old @settled) and @current == old @current
 
     if @is_settled(arrival.hop.transformation.to) { continue }
@@ -139,7 +136,7 @@ pub fn Search.advance(edit self) -> Bool {
 
 // Returns the best chain from the source to the current system.
 pub fn Search.chain(self) -> Chain {
-  proved require @is_sound() and @is_in_order() and @has_broken_ties()
+  proved require @is_valid()
   claim terminates
   claim every hop in result.hops { @seen.has(hop) and suits(hop, @point) }
   claim connects(result.hops, @source, @current)

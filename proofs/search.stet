@@ -2,6 +2,13 @@
 
 part of search
 
+// Every method keeps this true. It's opaque because most proofs only pass it along, and are much
+// slower if they look inside.
+pub spec fn Search.is_valid(self) -> Bool {
+  opaque
+  @is_sound() and @is_in_order() and @has_broken_ties() and @has_noted_rejections()
+}
+
 spec fn Cost.exact(self) -> ExactCost {
   ExactCost {
     error_mm: @error_mm,
@@ -40,8 +47,7 @@ spec fn Search.is_real(self, arrival: Arrival) -> Bool {
 }
 
 // All that the search holds comes from real chains.
-pub spec fn Search.is_sound(self) -> Bool {
-  opaque
+spec fn Search.is_sound(self) -> Bool {
   @is_settled(@current)
     and @cost_to(@current) == @current_cost.exact()
     and @current_cost.hops <= @settled.size
@@ -70,8 +76,7 @@ spec fn Search.accounts_for(self, hop: Hop) -> Bool {
 }
 
 // Systems have been settled cheapest first, and no usable hop has been overlooked.
-pub spec fn Search.is_in_order(self) -> Bool {
-  opaque
+spec fn Search.is_in_order(self) -> Bool {
   is_heap(@frontier.items(), comes_before)
     and (every _, arrival in @settled { arrival.cost.exact().is_at_most(@current_cost.exact()) })
     and (every arrival in @frontier.items() {
@@ -83,8 +88,7 @@ pub spec fn Search.is_in_order(self) -> Bool {
 }
 
 // Of the usable hops that reach a settled system at its cost, the one that ranks first was chosen.
-pub spec fn Search.has_broken_ties(self) -> Bool {
-  opaque
+spec fn Search.has_broken_ties(self) -> Bool {
   every hop in @seen {
     if suits(hop, @point) and @settled.get(hop.transformation.to) is some(chosen) {
       if @cost_by(hop) == chosen.cost.exact() { chosen.hop == hop or ranks_before(chosen.hop, hop) }
@@ -97,7 +101,7 @@ spec fn Search.has_chosen(self, hop: Hop) -> Bool {
 }
 
 // `rejected` has just the hops that were seen and don't suit the point, each with its reason.
-pub spec fn Search.has_noted_rejections(self) -> Bool {
+spec fn Search.has_noted_rejections(self) -> Bool {
   (every rejection in @rejected {
     @seen.has(rejection.hop)
       and rejection.hop.transformation.area.direction_to(@point) == rejection.direction
@@ -116,14 +120,14 @@ pub spec fn Search.has_considered(self, hops: [Hop]) -> Bool {
 }
 
 proof fn Search.no_route_is_cheaper(self, hops: [Hop], end: Str) {
-  require @is_sound(), @is_in_order(), connects(hops, @source, end), @has_considered(hops)
+  require @is_valid(), connects(hops, @source, end), @has_considered(hops)
   claim @cost_to(end).is_at_most(cost_of(hops))
 
   if hops.last() is some(last) { @no_route_is_cheaper(hops[..hops.size - 1], last.from) }
 }
 
 proof fn Search.chosen_hops_win(self, hops: [Hop], other: [Hop], end: Str) {
-  require @is_sound(), @is_in_order(), @has_broken_ties()
+  require @is_valid()
   require connects(hops, @source, end), every hop in hops { @has_chosen(hop) }
   require connects(other, @source, end), @has_considered(other)
   require cost_of(other) == @cost_to(end)
@@ -141,7 +145,7 @@ proof fn Search.chosen_hops_win(self, hops: [Hop], other: [Hop], end: Str) {
 }
 
 pub proof fn Search.routes_end_settled(self, hops: [Hop], end: Str) {
-  require @is_in_order(), @is_exhausted(), connects(hops, @source, end)
+  require @is_valid(), @is_exhausted(), connects(hops, @source, end)
   require every hop in hops {
     suits(hop, @point) and (not @has_settled(hop.from) or @seen.has(hop))
   }
@@ -163,7 +167,7 @@ spec fn Search.hops_to(self, system: Str, count: Int) -> [Hop] {
 pub spec fn Search.route_to(self, system: Str) -> [Hop] { @hops_to(system, @cost_to(system).hops) }
 
 pub proof fn Search.settled_is_reached(self, system: Str) {
-  require @is_sound(), @has_settled(system)
+  require @is_valid(), @has_settled(system)
   claim connects(@route_to(system), @source, system)
   claim every hop in @route_to(system) { @seen.has(hop) and suits(hop, @point) }
   claim @route_to(system).size == @cost_to(system).hops
