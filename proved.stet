@@ -93,7 +93,7 @@ pub fn plan_in(catalogue: Catalogue, source: Str, target: Str, point: Point) -> 
 
   claim never panics
 
-  // The rest put what `best_chain` claims of a lookup in terms of the catalogue.
+  // The rest put what the planning functions claim of their lookups in terms of the catalogue.
   claim if succeeds { result.accuracy_mm == summed_error(result.hops) }
   claim if succeeds { catalogue.has_route(result.hops, source, target, point) }
   claim every other: List<Hop> {

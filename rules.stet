@@ -1,20 +1,25 @@
 // The words that the planner's claims are written in. None of this is compiled.
 
 import ./area { Point }
-import ./chain { Gap, Hop, Misfiled, Published, Transformation }
+import ./chain { Gap, Hop, Misfiled, NoChain, OneWay, Published, Transformation }
 
-// The lookup for the hop's direction lists it under the system where it starts.
+// The lookup for the hop's direction lists it under the system where it starts. It's opaque so that
+// proofs about whole routes stay out of the lookups' code, which can be long.
 pub spec fn is_listed<E>(
   hop: Hop,
   leaving: readonly fn(Str) -> List<Transformation> fails E,
   arriving: readonly fn(Str) -> List<Published> fails E,
 ) -> Bool {
+  opaque
   if hop.is_backward {
     arriving(hop.from) returns listed and undoes_one_of(hop, listed)
   } else {
     leaving(hop.from) returns listed and listed.has(hop.transformation)
   }
 }
+
+// Stands for the second lookup where there is none.
+pub spec fn no_arrivals(_system: Str) -> List<Published> { [] }
 
 // One of these goes the other way, and gives the hop's accuracy as its backward one.
 pub spec fn undoes_one_of(hop: Hop, listed: [Published]) -> Bool {
@@ -103,6 +108,33 @@ pub spec fn is_route<E>(
     and every hop in hops { suits(hop, point) and is_listed(hop, leaving, arriving) }
 }
 
+pub spec fn can_reach<E>(
+  source: Str,
+  end: Str,
+  point: Point,
+  leaving: readonly fn(Str) -> List<Transformation> fails E,
+  arriving: readonly fn(Str) -> List<Published> fails E,
+) -> Bool {
+  any hops: List<Hop> { is_route(hops, source, end, point, leaving, arriving) }
+}
+
+// No route costs less than these hops, and none of the same cost ranks ahead of them.
+pub spec fn beats_every_route<E>(
+  hops: [Hop],
+  source: Str,
+  target: Str,
+  point: Point,
+  leaving: readonly fn(Str) -> List<Transformation> fails E,
+  arriving: readonly fn(Str) -> List<Published> fails E,
+) -> Bool {
+  every other: List<Hop> {
+    if is_route(other, source, target, point, leaving, arriving) {
+      cost_of(hops).is_at_most(cost_of(other))
+        and if cost_of(hops) == cost_of(other) { wins_hop_by_hop(hops, other) }
+    }
+  }
+}
+
 // What chains are ranked by first. It has no limits, so any list of hops has one.
 pub spec data ExactCost { error_mm: Int, hops: Int, one_way_hops: Int, backward_hops: Int }
 
@@ -144,6 +176,56 @@ pub spec fn ranks_before(a: Hop, b: Hop) -> Bool {
   x.backward_accuracy_mm is some(unused_mm)
     and y.backward_accuracy_mm is some(other_unused_mm)
     and unused_mm < other_unused_mm
+}
+
+// `rejected` has just the listed hops that leave a system in reach and don't suit the point, each
+// with its true reason.
+pub spec fn reports_rejections<E>(
+  problem: NoChain,
+  point: Point,
+  leaving: readonly fn(Str) -> List<Transformation> fails E,
+  arriving: readonly fn(Str) -> List<Published> fails E,
+) -> Bool {
+  (every rejection in problem.rejected {
+    is_listed(rejection.hop, leaving, arriving)
+      and can_reach(problem.source, rejection.hop.from, point, leaving, arriving)
+      and rejection.hop.transformation.area.direction_to(point) == rejection.direction
+  })
+    and every hop: Hop {
+      if is_listed(hop, leaving, arriving)
+          and can_reach(problem.source, hop.from, point, leaving, arriving) {
+        suits(hop, point) or any rejection in problem.rejected { rejection.hop == hop }
+      }
+    }
+}
+
+// `one_way` has just the listed one-way transformations that suit the point, and go from a system
+// out of reach to one in reach.
+pub spec fn reports_one_way<E>(
+  problem: NoChain,
+  point: Point,
+  leaving: readonly fn(Str) -> List<Transformation> fails E,
+  arriving: readonly fn(Str) -> List<Published> fails E,
+) -> Bool {
+  every published: Published {
+    problem.one_way.has(OneWay { published })
+      == (is_listed_arriving(published, arriving)
+        and is_one_way_for(published, point)
+        and can_reach(problem.source, published.transformation.to, point, leaving, arriving)
+        and not can_reach(problem.source, published.from, point, leaving, arriving))
+  }
+}
+
+// Neither lookup lists anything for the target, and no reported hop ends there.
+pub spec fn nothing_names_target<E>(
+  problem: NoChain,
+  leaving: readonly fn(Str) -> List<Transformation> fails E,
+  arriving: readonly fn(Str) -> List<Published> fails E,
+) -> Bool {
+  leaving(problem.target) returns []
+    and arriving(problem.target) returns []
+    and (every rejection in problem.rejected { rejection.hop.transformation.to != problem.target })
+    and every one_way in problem.one_way { one_way.published.from != problem.target }
 }
 
 // One hop is the other's transformation, run the other way.

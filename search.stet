@@ -2,7 +2,7 @@
 // order of their best chains from the source, so a settled system's chain never changes.
 
 import ./area { Point }
-import ./chain { Chain, Hop, OneWay, Published, Rejection, Transformation }
+import ./chain { Chain, Hop, NoChain, OneWay, Published, Rejection, Transformation }
 import ./rules {
   ExactCost, all_arrive_at, connects, cost_of, is_one_way_for, never_revisits, ranks_before, suits,
   summed_error, undoes_one_of, wins_hop_by_hop,
@@ -181,14 +181,15 @@ pub fn Search.chain(self) -> Chain {
   Chain { hops: hops.reversed(), accuracy_mm: @current_cost.error_mm }
 }
 
-// Returns the one-way transformations from systems that weren't reached. Until the search is
-// exhausted, any of those might be reached some other way.
-pub fn Search.one_way_from_unreached(self) -> List<OneWay> {
-  claim every one_way: OneWay {
-    result.has(one_way) == (@one_way.has(one_way) and not @has_settled(one_way.published.from))
-  }
+// Returns the failure for a target that an exhausted search hasn't reached. It leaves out a one-way
+// transformation from a system that was reached some other way.
+pub fn Search.no_chain(take self, target: Str) -> NoChain {
+  claim (old self).is_reported_by(result)
+    and result.target == target
+    and not result.is_target_unknown
 
-  @one_way.filter(one_way => not @is_settled(one_way.published.from))
+  one_way = @one_way.filter(one_way => not @is_settled(one_way.published.from))
+  NoChain { source: @source, target, rejected: @rejected, one_way }
 }
 
 fn Search.is_settled(self, system: Str) -> Bool { system == @source or @settled.has(system) }

@@ -111,6 +111,14 @@ spec fn Search.has_noted_rejections(self) -> Bool {
     }
 }
 
+// The failure has the search's rejections, and its one-way transformations from unsettled systems.
+pub spec fn Search.is_reported_by(self, problem: NoChain) -> Bool {
+  problem.source == @source and problem.rejected == @rejected and every one_way: OneWay {
+    problem.one_way.has(one_way)
+      == (@one_way.has(one_way) and not @has_settled(one_way.published.from))
+  }
+}
+
 // The hops all suit the point, and the search has seen any that leave a system it has moved on
 // from.
 pub spec fn Search.has_considered(self, hops: [Hop]) -> Bool {
