@@ -97,9 +97,13 @@ internal fn Chain.first_gap(self) -> Gap? {
   none
 }
 
+// Where each kind of reported hop would have taken the point.
+fn Rejection.end(self) -> Str { @hop.transformation.to }
+fn OneWay.end(self) -> Str { @published.from }
+
 internal fn NoChain.reports_hop_to_target(self) -> Bool {
-  @rejected.any(rejection => rejection.hop.transformation.to == @target)
-    or @one_way.any(one_way => one_way.published.from == @target)
+  @rejected.any(rejection => rejection.end() == @target)
+    or @one_way.any(one_way => one_way.end() == @target)
 }
 
 pub Hop is Shown {
@@ -125,35 +129,48 @@ pub OneWay is Shown {
 // A hub can reject a thousand hops, and nobody would read them all in a message.
 const max_shown = 10
 
-// This is one line, since a log would escape any line breaks.
+// A failure's message. It stays on one line, since a log would escape any line breaks.
+fn message(take opening: Text, reports: [any Shown]) -> Text {
+  var text = opening
+  for report in reports.first_items(max_shown) { text.add("; rejected {report}") }
+  if reports.size > max_shown { text.add("; and {reports.size - max_shown} more") }
+  text
+}
+
+// A hop of either kind that a NoChain reports.
+type Report = rejection(read Rejection) | one_way(read OneWay)
+
+fn Report.end(self) -> Str {
+  match self {
+    :rejection(rejection) => rejection.end()
+    :one_way(one_way) => one_way.end()
+  }
+}
+
+Report is Shown {
+  fn text(self) -> Text {
+    match self {
+      :rejection(rejection) => rejection.text()
+      :one_way(one_way) => one_way.text()
+    }
+  }
+}
+
 pub NoChain is Shown {
   fn text(self) -> Text {
     headline = "no chain from {@source} to {@target}"
     if @is_target_unknown { return "{headline}: the catalogue doesn't know {@target}" }
 
-    count = @rejected.size + @one_way.size
-    if count == 0 { return "{headline}: the catalogue doesn't link them" }
+    var reports = List<Report>()
+    for rejection in @rejected { reports.push(:rejection(rejection)) }
+    for one_way in @one_way { reports.push(:one_way(one_way)) }
+    if reports.is_empty() { return "{headline}: the catalogue doesn't link them" }
 
+    // If they don't all fit, those that end at the target come first.
+    if reports.size > max_shown { reports.sort_by(report => report.end() != @target) }
     opening = if @rejected.is_empty() { headline } else { "{headline} for this point" }
-    if count <= max_shown { return opening + @reasons(_ => true).join("") }
-
-    reasons = @reasons(end => end == @target) + @reasons(end => end != @target)
-    opening + reasons.first_items(max_shown).join("") + "; and {count - max_shown} more"
+    message(opening, reports)
   }
-}
-
-// The message's part for each reported hop that would end at a wanted system.
-fn NoChain.reasons(self, is_wanted: fn(Str) -> Bool) -> List<Text> {
-  var reasons = List<Text>()
-  for rejection in @rejected {
-    if is_wanted(rejection.hop.transformation.to) { reasons.push("; rejected {rejection}") }
-  }
-
-  for one_way in @one_way {
-    if is_wanted(one_way.published.from) { reasons.push("; rejected {one_way}") }
-  }
-
-  reasons
 }
 
 pub Misfiled is Shown {
@@ -172,10 +189,6 @@ pub Gap is Shown {
 pub NoWayHome is Shown {
   fn text(self) -> Text {
     headline = "the chain can't be retraced"
-    if @gap is some(gap) { return "{headline}; {gap}" }
-
-    reasons = @one_way.first_items(max_shown).map(one_way => "; rejected {one_way}").join("")
-    rest = if @one_way.size > max_shown { "; and {@one_way.size - max_shown} more" } else { "" }
-    "{headline}{reasons}{rest}"
+    if @gap is some(gap) { "{headline}; {gap}" } else { message(headline, @one_way) }
   }
 }
