@@ -31,8 +31,8 @@ fn Catalogue.look_up_arrivals(self, system: Str) -> List<Published> fails Unread
   arriving.get(system) else []
 }
 
-// The first eight claims are about what would hurt a surveyor, and use none of the words in
-// rules.stet.
+// Plans with the catalogue's one or two lookups. The claims begin with what would hurt a surveyor.
+// Those use none of the words in rules.stet, so a slip there can't hide the harm.
 pub fn plan_in(catalogue: Catalogue, source: Str, target: Str, point: Point) -> Chain
     fails NoChain | Misfiled | Unreadable {
   // No failure is made up.
@@ -71,7 +71,7 @@ pub fn plan_in(catalogue: Catalogue, source: Str, target: Str, point: Point) -> 
     }
   }
 
-  // A caller who passes no second lookup is told nothing that they weren't before.
+  // With one lookup, a failure reports only forward hops, and never calls the target unknown.
   claim if fails NoChain(problem) {
     if catalogue.arriving is none {
       problem.one_way.is_empty()
@@ -80,7 +80,7 @@ pub fn plan_in(catalogue: Catalogue, source: Str, target: Str, point: Point) -> 
     }
   }
 
-  // One who passes a second lookup is told if the catalogue has never heard of the target.
+  // With two, it says if the catalogue has never heard of the target.
   claim if fails NoChain(problem) {
     if catalogue.arriving is some(arriving)
         and not arriving.has(target)
@@ -93,7 +93,7 @@ pub fn plan_in(catalogue: Catalogue, source: Str, target: Str, point: Point) -> 
 
   claim never panics
 
-  // The rest put what the planning functions claim of their lookups in terms of the catalogue.
+  // These restate the planning functions' claims, for a catalogue in place of its lookups.
   claim if succeeds { result.accuracy_mm == summed_error(result.hops) }
   claim if succeeds { catalogue.has_route(result.hops, source, target, point) }
   claim every other: List<Hop> {
