@@ -9,9 +9,14 @@ mkdir -p tmp
 folder=$(mktemp -d tmp/readonly_lookup_XXXXXX)
 trap 'rm -rf "$folder"' EXIT
 
-# Checks a program whose lookup starts with the statement $1, and leaves the verdict in $report.
-# It's the second lookup if $earlier_lookup is set.
+# Checks a program in which the lookup $1, `first` or `second`, starts with the statement $2. It
+# prints the compiler's report, and fails if the program is refused.
 check_lookup() {
+  case $1 in
+    first) entry=Transformation call='plan("A", "B", point,' ;;
+    second) entry=Published call='plan_both_ways("A", "B", point, _ => [],' ;;
+  esac
+
   cat > "$folder/caller.stet" <<END
 import datum_chain { Point, $entry }
 import io
@@ -34,48 +39,46 @@ fn main() {
   point = Point { latitude: 0, longitude: 0 }
   io.make_folders("catalogue")
   with Registry = MemoryRegistry { systems: Set() } {
-    _ = datum_chain.$plan("A", "B", point, $earlier_lookup system => {
-      $1
+    _ = datum_chain.$call system => {
+      $2
       catalogue.get(system) else []
     })
   }
 }
 END
-  report=$(stet check "$folder/caller.stet" 2>&1)
+  stet check "$folder/caller.stet" 2>&1
 }
 
 fail() {
-  printf '%s\n%s\n' "$1" "$report" >&2
+  printf '%s\n' "$@" >&2
   exit 1
 }
 
+# Takes the lookup and its statement.
 expect_accepted() {
-  check_lookup "$1" || fail "a lookup that only reads was refused: $1"
+  report=$(check_lookup "$1" "$2") || fail "a $1 lookup that only reads was refused: $2" "$report"
 }
 
-# $2 is the error that the compiler has to give.
+# Takes those, and the error that the compiler has to give.
 expect_refused() {
-  if check_lookup "$1"; then fail "a lookup that changes the catalogue was accepted: $1"; fi
+  if report=$(check_lookup "$1" "$2"); then
+    fail "a $1 lookup that changes the catalogue was accepted: $2" "$report"
+  fi
+
   case $report in
-    *"error: $2:"*) ;;
-    *) fail "a lookup was refused, but not with $2: $1" ;;
+    *"error: $3:"*) ;;
+    *) fail "a $1 lookup was refused, but not with $3: $2" "$report" ;;
   esac
 }
 
-check_lookups() {
-  expect_accepted '_ = catalogue.has(system)'
-  expect_refused '_ = catalogue.swap_remove(system)' capture-edited
+for lookup in first second; do
+  expect_accepted $lookup '_ = catalogue.has(system)'
+  expect_refused $lookup '_ = catalogue.swap_remove(system)' capture-edited
 
-  expect_accepted '_ = io.read("catalogue/A")'
-  expect_refused 'io.save("catalogue/A", "")' effect-not-allowed
-  expect_refused 'io.remove("catalogue/A")' effect-not-allowed
+  expect_accepted $lookup '_ = io.read("catalogue/A")'
+  expect_refused $lookup 'io.save("catalogue/A", "")' effect-not-allowed
+  expect_refused $lookup 'io.remove("catalogue/A")' effect-not-allowed
 
-  expect_accepted '_ = Registry.knows(system)'
-  expect_refused 'Registry.forget(system)' effect-not-allowed
-}
-
-plan=plan earlier_lookup='' entry=Transformation
-check_lookups
-
-plan=plan_both_ways earlier_lookup='_ => [],' entry=Published
-check_lookups
+  expect_accepted $lookup '_ = Registry.knows(system)'
+  expect_refused $lookup 'Registry.forget(system)' effect-not-allowed
+done
