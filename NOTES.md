@@ -21,8 +21,8 @@
 
 ## Other rules
 ### The catalogue
-- The caller supplies a figure for an unknown accuracy. A 0 counts as exact.
-- A transformation's area of use is the same both ways.
+- A transformation's area of use is the same both ways. In a hop, `backward_accuracy_mm` is the accuracy
+  in the direction that isn't used.
 - Systems are asked about in the order of their best chains. If two are reached with the same error,
   hops, one-way hops and backward hops, by the same code from the same system, the lower one comes
   first.
@@ -30,7 +30,9 @@
   target or a system beyond it. If the source is the target, no lookup is asked at all, and the chain
   has no hops and 0 mm of error.
 - With no chain and two lookups, both are lastly asked about the target, whatever the first one
-  answers. That answer of the second is checked for misfiled entries like any other.
+  answers.
+- Every answer of the second lookup is checked for misfiled entries, even those that are one-way or
+  exclude the point. Nothing more is asked once one is found.
 
 ### Ties
 Chains that tie on error and hops go by their one-way hops and then their backward ones, as README.md
@@ -60,10 +62,19 @@ them level, the last place where their hops differ decides, and the first of the
 - The message says "for this point" only if an area rejected some hop, even one that it doesn't show.
 - If more than ten are reported, of both kinds together, the message shows ten: first those that would
   end at the target, then the others, each group in the order above. It ends "; and N more".
-- A failure whose target is unknown keeps what it reports, though its message shows none of it. A
-  source is never called unknown.
+- The target is unknown exactly when there are two lookups, neither lists anything for it, and no
+  reported hop ends there. The failure keeps what it reports, but its message says only that the
+  catalogue doesn't know the target. A source is never called unknown.
 
 ### The way home
 - A chain with no hops retraces to itself.
+- `retrace` ignores a chain's total, and lets it visit a system twice. A gap counts hops from 1.
 - `NoWayHome` has the one-way transformations in the order that the way home would meet them. Its
   message shows the first ten, and then ends "; and N more".
+
+### Saving
+- Each value is a JSON object with a member for each field, and a one-way transformation has no
+  `backward_accuracy_mm`.
+- A chain's total is in quotes, since it may not fit in an `Int`. A hop's accuracies are plain numbers,
+  so a tool in JavaScript may round one that has over 15 digits.
+- Reading refuses a negative total, but doesn't compare the total with the hops, or look for gaps.
