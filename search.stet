@@ -82,8 +82,6 @@ pub fn Search.expand_backward(edit self, listed: [Published]) {
   }
 
   for published in listed {
-    invariant @is_valid()
-
     if published.reversed() is some(hop) {
       @consider(hop)
     } else if published.transformation.area.direction_to(@point) is none {

@@ -91,6 +91,8 @@ proof fn has_settled_all_in_reach<E>(
     }
   } by {
     search.settled_is_reached(end)
+
+    // The chain that the search chose is one such route.
     prove is_route(search.route_to(end), search.source, end, search.point, leaving, arriving)
   }
 }
